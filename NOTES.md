@@ -1,0 +1,15 @@
+# Notes
+
+## Open questions
+- **What is the spoilage allowance a share of?** It's taken as a share of what was pledged, and is added on top: 5% on 1,000 decks prints 1,050. A creator who means "5% of what's printed will be lost" needs 1,053, and should enter 5.27%.
+- **What are "spares"?** They're taken to be the spoilage allowance, and any fixed number of extra decks that the creator asks for.
+- **What do the printer's prices look like?** Each stock has one price for a layout's plates, which covers both sides, and one price for a sheet. There are no quantity discounts, and no saving when two layouts happen to have the same back.
+
+## Rules that must always hold
+1. No backer goes short: every card is printed in at least the quantity that pledges and spares require.
+2. The surplus is exact: it's what the layouts and run lengths yield, less what's needed.
+3. Each back lands behind its own front when the sheet is turned.
+4. Cards that need different paper or finishes never share a sheet.
+5. The printer can run every layout: it fits the sheet, and its run is a length that the printer takes.
+6. The cost is exactly the plates plus the sheets, and I'm never shown a cheaper plan than the one that was chosen.
+7. Following the sorting instructions puts every pile with its own card and deck.
