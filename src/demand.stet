@@ -1,0 +1,108 @@
+// Works out how many decks and cards the pledges and spares require.
+import ./job { Count, Job, Percent, Pledge, max_count }
+
+// How many of one deck to make.
+pub data Order { pledged: Count, spare: Count }
+
+// These have an item for each of the job's decks, and for each of its cards.
+pub data Demand { orders: List<Order>, needed: List<Count> }
+
+pub data TooMany { deck: Text }
+
+TooMany is Shown {
+  fn text(self) -> Text {
+    "the deck {@deck} needs more than {max_count.with_commas()} of one card"
+  }
+}
+
+pub spec fn decks_per_backer(pledge: Pledge, deck: Int) -> Int {
+  pledge.rewards.sum(reward => if reward.deck == deck { reward.copies } else { 0 })
+}
+
+pub spec fn decks_pledged(pledges: [Pledge], deck: Int) -> Int {
+  pledges.sum(pledge => pledge.backers * decks_per_backer(pledge, deck))
+}
+
+// The pledged decks with the spoilage allowance on top, rounded up to whole decks, and the spares.
+pub spec fn decks_required(job: Job, deck: Int) -> Int {
+  require 0 <= deck < job.decks.size
+
+  with_spoilage = decks_pledged(job.pledges, deck) * (10_000 + job.spoilage.units)
+  with_spoilage.ceil_div(10_000) + job.decks[deck].spares
+}
+
+pub spec fn cards_required(job: Job, card: Int) -> Int {
+  require 0 <= card < job.cards.size
+
+  job.cards[card].copies * decks_required(job, job.cards[card].deck)
+}
+
+fn count_pledged(pledges: [Pledge], deck: Size) -> i128 {
+  claim result == decks_pledged(pledges, deck)
+
+  var total: i128 = 0
+  for at, pledge in pledges {
+    invariant total == decks_pledged(pledges[..at], deck)
+
+    var each_backer: i128 = 0
+    for done, reward in pledge.rewards {
+      invariant each_backer
+        == pledge.rewards[..done].sum(other => if other.deck == deck { other.copies } else { 0 })
+
+      if reward.deck == deck { each_backer += reward.copies }
+    }
+
+    total += pledge.backers * each_backer
+  }
+
+  total
+}
+
+// The allowance is in whole decks, since a spare card is little use without the rest of its deck.
+fn allowance(pledged: Count, spoilage: Percent) -> Int {
+  // It's the fewest decks that make up that percentage.
+  claim result * 10_000 >= pledged * spoilage.units > (result - 1) * 10_000
+
+  (pledged * spoilage.units).ceil_div(10_000)
+}
+
+// Returns none if the numbers are too large.
+fn order_of(job: Job, deck: Size) -> Order? {
+  require deck < job.decks.size
+  claim if result is some(order) {
+    order.pledged == decks_pledged(job.pledges, deck)
+      and order.pledged + order.spare == decks_required(job, deck)
+  }
+
+  pledged = try Count.of(count_pledged(job.pledges, deck))
+  spare = try Count.of(allowance(pledged, job.spoilage) + job.decks[deck].spares)
+  Order { pledged, spare }
+}
+
+pub spec fn Demand.is_for(self, job: Job) -> Bool {
+  @orders.size == job.decks.size
+    and @needed.size == job.cards.size
+    and (every deck in 0..job.decks.size {
+      @orders[deck].pledged == decks_pledged(job.pledges, deck)
+        and @orders[deck].pledged + @orders[deck].spare == decks_required(job, deck)
+    })
+    and (every card in 0..job.cards.size { @needed[card] == cards_required(job, card) })
+}
+
+pub fn Demand.of(job: Job) -> Demand {
+  claim if succeeds { result.is_for(job) }
+
+  var orders = List<Order>(), needed = List<Count>()
+  for index, deck in job.decks {
+    orders.push(order_of(job, index) else fail TooMany { deck: deck.name })
+  }
+
+  for card in job.cards {
+    order = orders[card.deck]
+    count = Count.of(card.copies * (order.pledged + order.spare))
+      else fail TooMany { deck: job.decks[card.deck].name }
+    needed.push(count)
+  }
+
+  Demand { orders, needed }
+}

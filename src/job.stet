@@ -1,0 +1,44 @@
+// What the creator enters. Stocks, decks and cards refer to each other by their index in the Job.
+import ./sheet { Grid, Turn }
+
+// These limits are far beyond any print run, and only keep the arithmetic exact.
+pub const max_count = 1_000_000_000
+
+pub type Count = Int where 0 <= it <= max_count
+pub type PositiveCount = Int where 1 <= it <= max_count
+
+pub type Money = Decimal(4)
+pub type Price = Money where 0 <= it <= 1_000_000_000
+
+pub type Hundredths = Decimal(2)
+pub type Percent = Hundredths where 0 <= it <= 100
+
+// One paper with one finish, and the printer's terms for it.
+pub data Stock {
+  name: Text,
+  paper: Text,
+  finish: Text,
+  grid: Grid,
+  turn: Turn,
+  plate_price: Price,  // for both sides of one layout
+  sheet_price: Price,
+  minimum_run: PositiveCount = 1,
+  run_step: PositiveCount = 1,  // Every run is a multiple of this.
+}
+
+pub data Deck { name: Text, spares: Count = 0 }
+
+// `copies` is how many of this card go into one deck.
+pub data Card { name: Text, back: Text, deck: Size, copies: PositiveCount, stock: Size }
+
+// Each backer of a pledge gets `copies` of the deck.
+pub data Reward { deck: Size, copies: PositiveCount }
+pub data Pledge { backers: Count, rewards: List<Reward> }
+
+pub data Job {
+  spoilage: Percent,
+  stocks: List<Stock>,
+  decks: List<Deck>,
+  cards: List<Card>,
+  pledges: List<Pledge>,
+} where every card in cards { card.deck < decks.size and card.stock < stocks.size }
