@@ -1,0 +1,103 @@
+// The syntax of a job file: [kind name] headings, `key = value` settings and `4 x name` items.
+import unicode
+
+pub data Mistake { line: Int, message: Text }
+
+Mistake is Shown {
+  fn text(self) -> Text { "line {@line}: {@message}" }
+}
+
+pub data Setting { line: Int, key: Text, value: Text }
+
+// A line such as `4 x Goblin | back = Cave`.
+pub data Item { line: Int, count: Text, name: Text, settings: List<Setting> }
+
+pub data Section {
+  line: Int,
+  kind: Text,
+  name: Text,
+  settings: List<Setting> = [],
+  items: List<Item> = [],
+}
+
+// `top` has the settings that come before the first heading.
+pub data Outline { top: List<Setting>, sections: List<Section> }
+
+fn first_word(text: Str) -> (Str, Str) {
+  (word, rest) = text.cut(' ')
+  (word, unicode.trim(rest else ""))
+}
+
+fn parse_heading(line: Int, text: Str) -> Section {
+  inside = text.trim_prefix("[").strip_suffix("]")
+    else fail Mistake { line, message: "a heading has to end with ]" }
+  (kind, name) = first_word(unicode.trim(inside))
+  if name.is_empty() {
+    fail Mistake { line, message: "a heading needs a kind and a name, as in [deck Base]" }
+  }
+
+  Section { line, kind: kind.lower_ascii(), name }
+}
+
+fn add_setting(edit settings: List<Setting>, line: Int, text: Str) {
+  (before, some(after)) = text.cut('=')
+    else fail Mistake { line, message: "expected a setting, as in 'back = Ember'" }
+  key = unicode.trim(before).lower_ascii()
+  value = unicode.trim(after)
+  if value.is_empty() { fail Mistake { line, message: "'{key}' has no value" } }
+  if settings.any(setting => setting.key == key) {
+    fail Mistake { line, message: "'{key}' is set twice" }
+  }
+
+  settings.push(Setting { line, key, value })
+}
+
+fn parse_item(line: Int, text: Str) -> Item {
+  parts = text.split('|').list()
+  (count, rest) = first_word(parts[0])
+  (times, name) = first_word(rest)
+  if not ["x", "X", "×"].has(times) or name.is_empty() {
+    fail Mistake { line, message: "expected a count and a name, as in '4 x Goblin'" }
+  }
+
+  // Taking `Dragon, stock = Foil` as a name would print the card on the wrong stock.
+  if name.has('=') {
+    fail Mistake { line, message: "put a | between a name and its settings" }
+  }
+
+  var settings = List<Setting>()
+  for part in parts[1..] { add_setting(edit settings, line, part) }
+  Item { line, count, name, settings }
+}
+
+pub fn parse(file: Str) -> Outline {
+  var top = List<Setting>(), sections = List<Section>()
+  for index, raw in file.trim_prefix("\u{feff}").lines() {
+    line = index + 1
+    spaced = raw.replace("\t", " ")
+    text = unicode.trim(spaced)
+    if text.is_empty() or text.starts_with("#") { continue }
+    if text.char_list().any(c => c.is_unsafe_to_print()) {
+      fail Mistake { line, message: "there's a control character on this line" }
+    }
+
+    if text.starts_with("[") {
+      sections.push(parse_heading(line, text))
+    } else if text[0].is_digit() {
+      edit section = sections.last()
+        else fail Mistake { line, message: "this belongs under a [deck] or a [pledge] heading" }
+      section.items.push(parse_item(line, text))
+    } else if edit sections.last() is some(section) {
+      add_setting(edit section.settings, line, text)
+
+      // It would look as if it applied only to the items below it.
+      if not section.items.is_empty() {
+        fail Mistake { line, message: "a section's settings go above its list" }
+      }
+    } else {
+      add_setting(edit top, line, text)
+    }
+  }
+
+  Outline { top, sections }
+}

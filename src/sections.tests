@@ -1,0 +1,65 @@
+fn mistake_in(file: Str) -> Text {
+  _ = parse(file) catch e { return e.text() }
+  "no mistake"
+}
+
+test "headings, settings and items are read with their line numbers" {
+  file = """
+    spoilage = 3%
+
+    # The cards in every box.
+    [Deck  Base game]
+    Back=Ember
+    4 x Goblin #2
+    1\t×\tDragon | back = Lair | stock = Foil
+    """
+  dragon_settings: List<Setting> = [
+    Setting { line: 7, key: "back", value: "Lair" },
+    Setting { line: 7, key: "stock", value: "Foil" },
+  ]
+  expect parse(file) == Outline {
+    top: [Setting { line: 1, key: "spoilage", value: "3%" }],
+    sections: [
+      Section {
+        line: 4,
+        kind: "deck",
+        name: "Base game",
+        settings: [Setting { line: 5, key: "back", value: "Ember" }],
+        items: [
+          Item { line: 6, count: "4", name: "Goblin #2", settings: [] },
+          Item { line: 7, count: "1", name: "Dragon", settings: dragon_settings },
+        ],
+      },
+    ],
+  }
+}
+
+test "a file from Windows reads the same" {
+  expect parse("\u{feff}a = 1\r\n[deck B]\r\n1 x C\r\n") == parse("a = 1\n[deck B]\n1 x C")
+}
+
+test "each mistake is named, with its line" {
+  expect mistake_in("[deck Base") == "line 1: a heading has to end with ]"
+  expect mistake_in("[deck]") == "line 1: a heading needs a kind and a name, as in [deck Base]"
+  expect mistake_in("\nback =") == "line 2: 'back' has no value"
+  expect mistake_in("back = A\nBack = B") == "line 2: 'back' is set twice"
+  expect mistake_in("4 x Goblin") == "line 1: this belongs under a [deck] or a [pledge] heading"
+  expect mistake_in("[deck B]\nGoblin") == "line 2: expected a setting, as in 'back = Ember'"
+  expect mistake_in("[deck B]\n1 x A | foil") == "line 2: expected a setting, as in 'back = Ember'"
+  expect mistake_in("[deck B]\n1 x A\u{1b}[2J")
+    == "line 2: there's a control character on this line"
+}
+
+test "a slip in an item isn't taken as part of its name or its count" {
+  expect mistake_in("[deck B]\n1000 Cuts")
+    == "line 2: expected a count and a name, as in '4 x Goblin'"
+  expect mistake_in("[deck B]\n1 x Dragon, stock = Foil")
+    == "line 2: put a | between a name and its settings"
+}
+
+test "a setting can't come partway down a list" {
+  expect mistake_in("[deck B]\n1 x A\nstock = Foil\n1 x C")
+    == "line 3: a section's settings go above its list"
+}
+
+test "no text makes the parser panic" (file: Text) { _ = mistake_in(file) }
