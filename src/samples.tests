@@ -34,3 +34,45 @@ pub fn small_job() -> Job {
     ],
   }
 }
+
+pub const small_job_file = """
+  spoilage = 10%
+
+  [stock Linen]
+  paper = 310 gsm
+  finish = linen
+  columns = 3
+  rows = 2
+  turn = left-right
+  plate price = 100
+  sheet price = 0.50
+
+  [deck Base]
+  stock = Linen
+  back = Ember
+  3 x Goblin
+  1 x Dragon | back = Lair
+
+  [pledge Core]
+  backers = 80
+  1 x Base
+
+  [pledge Deluxe]
+  backers = 20
+  1 x base
+  2 x Bonus
+
+  [deck Bonus]
+  stock = Linen
+  spares = 10
+  1 x Phoenix | stock = Foil | back = Ember
+
+  [stock Foil]
+  paper = 310 gsm
+  finish = foil
+  columns = 3
+  rows = 2
+  turn = top-bottom
+  plate price = 100
+  sheet price = 0.5
+  """

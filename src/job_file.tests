@@ -1,0 +1,70 @@
+import ./samples { small_job, small_job_file }
+
+// The message for the sample file, once `before` has been changed to `after`.
+fn mistake(before: Str, after: Str) -> Text {
+  _ = parse(small_job_file.replace(before, after)) catch e { return e.text() }
+  "no mistake"
+}
+
+test "a file is read whatever the order of its sections" {
+  expect parse(small_job_file) == small_job()
+}
+
+test "a printer's minimum run and run step are read" {
+  stock = parse(small_job_file + "\nminimum run = 200\nrun step = 25").stocks[1]
+  expect stock.minimum_run == 200 and stock.run_step == 25
+}
+
+test "a missing or misspelled setting is refused" {
+  expect mistake("spoilage = 10%", "")
+    == "line 1: the top of the file needs a setting for 'spoilage'"
+  expect mistake("turn = left-right", "") == "line 3: the stock Linen needs a setting for 'turn'"
+  expect mistake(" | back = Ember", "") == "line 27: the deck Bonus needs a setting for 'back'"
+  expect mistake("spares", "spare")
+    == "line 29: 'spare' isn't a setting of the deck Bonus, which takes: stock, back, spares"
+  expect mistake("| stock", "| finish")
+    == "line 30: 'finish' isn't a setting of the card Phoenix, which takes: stock, back"
+  expect mistake("2 x Bonus", "2 x Bonus | stock = Foil")
+    == "line 25: a deck in a pledge takes no settings"
+}
+
+test "a value outside its range is refused" {
+  expect mistake("= 80", "= -1")
+    == "line 19: backers must be a whole number from 0 to 1000000000, not '-1'"
+  expect mistake("= 80", "= 1,200").starts_with("line 19: backers must be")
+  expect mistake("= 80", "= 99999999999999999999").starts_with("line 19: backers must be")
+  expect mistake("3 x", "0 x").starts_with("line 15: the count must be a whole number from 1")
+  expect mistake("rows = 2", "rows = {each(0, 51)}").starts_with("line 7: rows must be")
+  expect mistake("0.50", each("-1", "0.00001", "0,50", "$1", "1000000001"))
+    .starts_with("line 10: sheet price must be")
+  expect mistake("10%", each("0.05", "101%", "-1%", "0.001%"))
+    .starts_with("line 1: spoilage must be")
+  expect mistake("left-right", "sideways")
+    == "line 8: turn must be left-right or top-bottom, not 'sideways'"
+}
+
+test "a name has to be listed exactly once" {
+  expect mistake("2 x Bonus", "2 x Promo") == "line 25: there's no [deck Promo]"
+  expect mistake("stock = Foil", "stock = Gloss") == "line 30: there's no [stock Gloss]"
+  expect mistake("Dragon", "GOBLIN") == "line 16: the card GOBLIN is listed twice"
+  expect mistake("[stock Foil]", "[stock linen]") == "line 32: the stock linen is listed twice"
+  expect mistake("[deck Bonus]", "[deck Base]") == "line 27: the deck Base is listed twice"
+  expect mistake("Deluxe", "Core") == "line 22: the pledge Core is listed twice"
+  expect mistake("2 x Bonus", "2 x Base") == "line 25: the deck Base is listed twice"
+  expect mistake("Phoenix", "Goblin") == "no mistake"
+}
+
+test "a section has to be of a known kind, with the list that suits it" {
+  expect mistake("[pledge Core]", "[tier Core]")
+    == "line 18: a heading begins with stock, deck or pledge, not 'tier'"
+  expect mistake("1 x Base", "") == "line 18: the pledge Core lists nothing"
+  expect mistake("0.50", "0.50\n1 x Goblin")
+    == "line 11: this belongs under a [deck] or a [pledge] heading"
+}
+
+test "a damaged file is read or refused, without a panic" (position: u16, new_byte: u8?) {
+  var file = copy small_job_file.bytes
+  index = Int(position) % file.size
+  if new_byte is some(byte) { file[index] = byte } else { file.truncate(index) }
+  _ = parse(file.utf8_lossy()) catch _ { return }
+}
