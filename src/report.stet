@@ -1,0 +1,110 @@
+// Writes a plan out for the creator and the printer.
+import unicode { Align, format_table }
+import ./job { Card }
+import ./plan { Cost, Plan, cost_of }
+import ./sheet { Side, Turn, row_name }
+
+// Shows cents always, and smaller fractions only if there are any.
+fn money(cost: Cost) -> Text {
+  fraction = Int(cost % 10_000).zero_pad(4)
+  "{cost / 10_000}.{fraction[..2]}{fraction[2..].trim_suffix("0").trim_suffix("0")}".with_commas()
+}
+
+fn indented(lines: Str) -> Text { lines.lines().map(line => "  {line}\n").join("") }
+
+// A grid has no room for names, so cards are #1, #2 and so on, and backs are b1, b2 and so on.
+fn card_code(card: Size) -> Text { "#{card + 1}" }
+
+fn back_codes(cards: [Card]) -> List<Text> {
+  var numbers = Map<Text, Int>(), codes = List<Text>()
+  for card in cards {
+    next = numbers.size + 1
+    codes.push("b{numbers.get_or_insert(card.back, next)}")
+  }
+
+  codes
+}
+
+fn summary(plan: Plan) -> Text {
+  var rows: List<List<Text>> = [["Stock", "Layouts", "Sheets", "Needed", "Surplus", "Cost"]]
+  var totals = [0; 4]
+  for index, stock in plan.job.stocks {
+    runs = plan.layouts.filter(layout => layout.stock == index).map(layout => layout.run)
+    if runs.is_empty() { continue }
+
+    var needed = 0, surplus = 0
+    for card in 0..plan.job.cards.size {
+      if plan.job.cards[card].stock != index { continue }
+      needed += plan.demand.needed[card]
+      surplus += plan.surplus(card)
+    }
+
+    counts = [runs.size, runs.sum(), needed, surplus]
+    for column, count in counts { totals[column] += count }
+    rows.push(summary_row(stock.name, counts, cost_of(stock, runs.size, runs.sum())))
+  }
+
+  rows.push(summary_row("Total", totals, plan.cost()))
+  "SUMMARY\n" + indented(format_table(rows, [:left, :right, :right, :right, :right, :right]))
+}
+
+fn summary_row(name: Str, counts: [Int], cost: Cost) -> List<Text> {
+  var row: List<Text> = [name]
+  for count in counts { row.push(count.with_commas()) }
+  row.push(money(cost))
+  row
+}
+
+table turning_instructions(turn: Turn) -> Str {
+  :left_right => "Turn the sheet left to right, like a page. Print each back upright."
+  :top_bottom => "Turn the sheet top to bottom. Print each back upside down."
+}
+
+fn drawing(title: Str, side: Side, code: fn(Size) -> Text) -> Text {
+  var header: List<Text> = [title]
+  for column in 0..side[0].size { header.push("{column + 1}") }
+  alignments = List.filled(header.size, Align.right)
+
+  var rows: List<List<Text>> = [header]
+  for index, positions in side {
+    var row: List<Text> = [row_name(index)]
+    for position in positions {
+      row.push(if position is some(card) { code(card) } else { "-" })
+    }
+
+    rows.push(row)
+  }
+
+  indented(format_table(rows, alignments))
+}
+
+fn layout_section(plan: Plan, index: Size, backs: [Text]) -> Text {
+  layout = plan.layouts[index]
+  stock = plan.job.stocks[layout.stock]
+  (front, back) = plan.sides(index)
+
+  var key: List<List<Text>> = [["Card", "Back"]]
+  var cards = copy layout.cards
+  cards.dedup()
+  for card in cards {
+    shown = plan.job.cards[card]
+    key.push(["{card_code(card)} {shown.name}", "{backs[card]} {shown.back}"])
+  }
+
+  """
+    LAYOUT {index + 1}: print {layout.run.with_noun("sheet")} of {stock.name}
+      Paper: {stock.paper}. Finish: {stock.finish}.
+      {turning_instructions(stock.turn)}
+
+    {drawing("Front", front, card => card_code(card))}
+    {drawing(" Back", back, card => backs[card])}
+    {indented(format_table(key, []))}
+    """
+}
+
+pub fn write(plan: Plan) -> Text {
+  backs = back_codes(plan.job.cards)
+  var parts: List<Text> = [summary(plan)]
+  for index in 0..plan.layouts.size { parts.push(layout_section(plan, index, backs)) }
+  parts.join("\n")
+}

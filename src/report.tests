@@ -1,0 +1,7 @@
+test "money is never rounded" {
+  expect money(0) == "0.00"
+  expect money(1234_5000) == "1,234.50"
+  expect money(10) == "0.001"
+  expect money(7_0425) == "7.0425"
+  expect money(i128(1_000_000_000_0000) * 1_000_000_000) == "1,000,000,000,000,000,000.00"
+}
