@@ -3,6 +3,7 @@ import unicode { Align, format_table }
 import ./job { Card }
 import ./plan { Cost, Plan, cost_of }
 import ./sheet { Side, Turn, row_name }
+import ./sorting
 
 // Shows cents always, and smaller fractions only if there are any.
 fn money(cost: Cost) -> Text {
@@ -14,6 +15,8 @@ fn indented(lines: Str) -> Text { lines.lines().map(line => "  {line}\n").join("
 
 // A grid has no room for names, so cards are #1, #2 and so on, and backs are b1, b2 and so on.
 fn card_code(card: Size) -> Text { "#{card + 1}" }
+
+fn card_label(plan: Plan, card: Size) -> Text { "{card_code(card)} {plan.job.cards[card].name}" }
 
 fn back_codes(cards: [Card]) -> List<Text> {
   var numbers = Map<Text, Int>(), codes = List<Text>()
@@ -83,12 +86,11 @@ fn layout_section(plan: Plan, index: Size, backs: [Text]) -> Text {
   stock = plan.job.stocks[layout.stock]
   (front, back) = plan.sides(index)
 
-  var key: List<List<Text>> = [["Card", "Back"]]
-  var cards = copy layout.cards
-  cards.dedup()
-  for card in cards {
+  var key: List<List<Text>> = [["Piles", "Card", "Back", "Deck"]]
+  for card, piles in sorting.piles_by_card(front) {
     shown = plan.job.cards[card]
-    key.push(["{card_code(card)} {shown.name}", "{backs[card]} {shown.back}"])
+    deck = plan.job.decks[shown.deck]
+    key.push([piles, card_label(plan, card), "{backs[card]} {shown.back}", deck.name])
   }
 
   """
@@ -98,7 +100,40 @@ fn layout_section(plan: Plan, index: Size, backs: [Text]) -> Text {
 
     {drawing("Front", front, card => card_code(card))}
     {drawing(" Back", back, card => backs[card])}
+      Cut the stack with its fronts up, into piles of {layout.run.with_commas()}, and label them:
     {indented(format_table(key, []))}
+    """
+}
+
+// `sources` says where each of the job's cards is.
+fn deck_section(plan: Plan, deck: Size, sources: [List<Text>]) -> Text {
+  name = plan.job.decks[deck].name
+  order = plan.demand.orders[deck]
+  wanted = order.pledged + order.spare
+  if wanted == 0 {
+    return "DECK {name}: not printed, as it has no backers and no spares\n"
+  }
+
+  var rows: List<List<Text>> = [["Card", "Per deck", "Needed", "Printed", "Surplus", "Piles"]]
+  var deck_size = 0
+  for index, card in plan.job.cards {
+    if card.deck != deck { continue }
+    deck_size += card.copies
+    rows.push([
+      card_label(plan, index),
+      card.copies.with_commas(),
+      plan.demand.needed[index].with_commas(),
+      plan.printed[index].with_commas(),
+      plan.surplus(index).with_commas(),
+      sources[index].join("; "),
+    ])
+  }
+
+  """
+    DECK {name}: make {wanted.with_noun("deck")} of {deck_size.with_noun("card")}
+      {order.pledged.with_commas()} pledged and {order.spare.with_commas()} spare.
+      Gather each card's piles, set its surplus aside, and deal the rest into the decks:
+    {indented(format_table(rows, [:left, :right, :right, :right, :right]))}
     """
 }
 
@@ -106,5 +141,8 @@ pub fn write(plan: Plan) -> Text {
   backs = back_codes(plan.job.cards)
   var parts: List<Text> = [summary(plan)]
   for index in 0..plan.layouts.size { parts.push(layout_section(plan, index, backs)) }
+
+  sources = sorting.sources(plan)
+  for deck in 0..plan.job.decks.size { parts.push(deck_section(plan, deck, sources)) }
   parts.join("\n")
 }

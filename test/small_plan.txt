@@ -16,9 +16,10 @@ LAYOUT 1: print 83 sheets of Linen
       A  b1  b1  b1
       B  b2  b2  b1
 
-  Card       Back
-  #1 Goblin  b1 Ember
-  #2 Dragon  b2 Lair
+  Cut the stack with its fronts up, into piles of 83, and label them:
+  Piles      Card       Back      Deck
+  A1-A3, B1  #1 Goblin  b1 Ember  Base
+  B2-B3      #2 Dragon  b2 Lair   Base
 
 LAYOUT 2: print 9 sheets of Foil
   Paper: 310 gsm. Finish: foil.
@@ -32,5 +33,19 @@ LAYOUT 2: print 9 sheets of Foil
       A  b1  b1  b1
       B  b1  b1  b1
 
-  Card        Back
-  #3 Phoenix  b1 Ember
+  Cut the stack with its fronts up, into piles of 9, and label them:
+  Piles         Card        Back      Deck
+  A1-A3, B1-B3  #3 Phoenix  b1 Ember  Bonus
+
+DECK Base: make 110 decks of 4 cards
+  100 pledged and 10 spare.
+  Gather each card's piles, set its surplus aside, and deal the rest into the decks:
+  Card       Per deck  Needed  Printed  Surplus  Piles
+  #1 Goblin         3     330      332        2  layout 1: A1-A3, B1
+  #2 Dragon         1     110      166       56  layout 1: B2-B3
+
+DECK Bonus: make 54 decks of 1 card
+  40 pledged and 14 spare.
+  Gather each card's piles, set its surplus aside, and deal the rest into the decks:
+  Card        Per deck  Needed  Printed  Surplus  Piles
+  #3 Phoenix         1      54       54        0  layout 2: A1-A3, B1-B3
