@@ -1,0 +1,118 @@
+// Finds the fewest sheets that cover some needs with two layouts.
+//
+// Once both runs are fixed, sharing out the positions is a knapsack problem. The runs are found by
+// bisection, which can rule out a whole range of them with one knapsack.
+import ./pattern { Need, Pattern, Press }
+import ./sheet { max_extent }
+
+// How much more searching is allowed. It counts steps and not time, so that a job gets the same
+// plan on every machine.
+pub data Budget { left: Int }
+
+pub fn Budget.is_spent(self) -> Bool { @left <= 0 }
+
+data Runs { long: Int, short: Int }
+
+// How many positions a card needs on the short run, if it has `on_long` on the long one.
+fn Runs.on_short(self, count: Int, on_long: Int) -> Int {
+  max(count - on_long * @long, 0).ceil_div(@short)
+}
+
+// A number of positions, or one more than the sheet has, which stands for "too many".
+type Places = u16 where it <= max_extent * max_extent + 1
+
+// Row i of `table` is about the first i needs. For each number of positions that they may take on
+// the long run, it has the fewest that they then take on the short one.
+type Knapsack { press: Press, needs: [Need], table: List<List<Places>> }
+
+fn Knapsack.new(press: Press, needs: [Need]) -> Knapsack {
+  row = List.filled(press.positions + 1, Places(0))
+  Knapsack { press, needs, table: List.filled(needs.size + 1, row) }
+}
+
+simd fn lower(edit row: [Places], previous: [Places], added: Places) {
+  require row.size == previous.size
+
+  for index in 0..row.size { row[index] = min(row[index], previous[index] + added) }
+}
+
+// Returns false only if no runs between these two, with the same total, can cover the needs. What a
+// card gets is linear in the runs, so it's most at one end, and here each card may choose its end.
+// If both ends are the same, the answer is exact.
+fn Knapsack.may_fit(edit self, one_end: Runs, other_end: Runs, edit budget: Budget) -> Bool {
+  positions = @press.positions
+  for index, need in @needs {
+    @table.edit_two(index, index + 1, (previous, row) => {
+      row.fill(Places(positions + 1))
+      for on_long in 0..=positions {
+        budget.left -= 1 + positions / 128
+        on_short =
+          min(one_end.on_short(need.count, on_long), other_end.on_short(need.count, on_long))
+        if on_short > positions { continue }
+        lower(edit row[on_long..], previous[..=positions - on_long], Places(on_short))
+        if on_short == 0 { break }
+      }
+    })
+
+    if @table[index + 1][positions] > positions { return false }
+  }
+
+  true
+}
+
+// Looks for runs that add up to `total`, of which the short one is from `low` to `high`.
+fn Knapsack.find_runs(edit self, total: Int, low: Int, high: Int, edit budget: Budget) -> Runs? {
+  if low > high or budget.is_spent() { return none }
+
+  one_end = Runs { long: total - low, short: low }
+  if not @may_fit(one_end, Runs { long: total - high, short: high }, edit budget) { return none }
+  if low == high { return one_end }
+
+  middle = low + (high - low) / 2
+  @find_runs(total, middle + 1, high, edit budget) else @find_runs(total, low, middle, edit budget)
+}
+
+// Reads the choices back from the table, last need first.
+fn Knapsack.patterns(edit self, runs: Runs, edit budget: Budget) -> List<Pattern> {
+  if not @may_fit(runs, runs, edit budget) { panic("these runs were found to fit") }
+
+  var long = List<Size>(), short = List<Size>()
+  for index, need in reverse @needs {
+    free = @press.positions - long.size
+    var on_long = 0
+    while @table[index][free - on_long] + runs.on_short(need.count, on_long)
+        != @table[index + 1][free] {
+      on_long += 1
+    }
+
+    long.grow_by(on_long, need.card)
+    short.grow_by(runs.on_short(need.count, on_long), need.card)
+  }
+
+  [Pattern { run: runs.long, cards: long }, Pattern { run: runs.short, cards: short }]
+}
+
+// Returns the two layouts with the fewest sheets, or none if that's more than `most_sheets`. If the
+// budget runs out, it returns the best that it has found.
+pub fn two_layouts(
+  press: Press,
+  needs: [Need],
+  most_sheets: Int,
+  edit budget: Budget,
+) -> List<Pattern>? {
+  var low = max(2 * press.minimum_run, press.fewest_sheets(needs)), total = most_sheets
+  if needs.size > 2 * press.positions or total < low { return none }
+
+  var knapsack = Knapsack(press, needs)
+  var best = try knapsack.find_runs(total, press.minimum_run, total / 2, edit budget)
+  while low < total {
+    middle = low + (total - low) / 2
+    if knapsack.find_runs(middle, press.minimum_run, middle / 2, edit budget) is some(runs) {
+      (best, total) = (runs, middle)
+    } else {
+      low = middle + 1
+    }
+  }
+
+  knapsack.patterns(best, edit budget)
+}
