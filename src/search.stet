@@ -1,0 +1,107 @@
+// Looks for the cheapest layouts for one stock.
+//
+// With a given number of layouts, the cheapest draft is the one with the fewest sheets. So the
+// search keeps a draft for the number of layouts that's cheapest so far, and for one more and one
+// fewer. Each step reworks a few layouts of one draft, either to improve it or to give a neighbor a
+// better one.
+import random { Rng }
+import ./draft { Draft }
+import ./pair { Budget }
+import ./pattern { Need, Pattern, Press }
+import ./plan { Cost }
+import ./rework { rework }
+
+// The budget grows with the problem, up to this many cards and positions.
+const largest_budgeted_size = 1_000
+
+// At first, a step may add up to this share of an average run, so as not to get stuck.
+const first_tolerance = 0.2
+
+// The drafts that have one number of layouts.
+type Rung { current: Draft, best: Draft }
+
+type Search {
+  press: Press,
+  rungs: Map<Int, Rung>,
+  rng: Rng,
+  budget: Budget,
+  first_budget: Int,
+  ample_sheets: Int,  // It's more than any sensible draft has.
+}
+
+// Layouts with like runs have most to gain from each other, so those are favored.
+fn Search.choose_layouts(edit self, layout_count: Int, wanted: Int) -> List<Int> {
+  span = if @rng.chance(0.6) { min(layout_count, 2 * wanted + 2) } else { layout_count }
+  start = @rng.between(0, layout_count - span)
+  var chosen = List<Int>()
+  while chosen.size < wanted { chosen.push_unique(start + @rng.below(span)) }
+  chosen
+}
+
+// The most sheets that a step from one rung to another may end with.
+fn Search.ceiling(edit self, from: Int, to: Int) -> Int {
+  sheets = @rungs.get(to)?.current.sheets else return @ample_sheets
+  if from != to { return sheets - 1 }
+
+  share = first_tolerance * F64(@budget.left) / F64(@first_budget) * @rng.float() * @rng.float()
+  sheets + ((share * F64(sheets / to)).to_int() else panic("it's a share of an Int"))
+}
+
+// Tries to turn the draft that has `from` layouts into a good one with `to`.
+fn Search.step(edit self, from: Int, to: Int) {
+  added_count = [1, 2, 2, 3, 3, 3, 3, 4][@rng.below(8)]
+  removed_count = added_count + from - to
+  if not @rungs.has(from) or not (1 <= removed_count <= from) { return }
+
+  removed = @choose_layouts(from, removed_count)
+  ceiling = @ceiling(from, to)
+  draft = @rungs[from].current
+  previous = removed.map(index => draft.patterns[index])
+  most_sheets = ceiling - draft.sheets + previous.sum(one => one.run)
+  needs = draft.needs_without(removed)
+  added =
+    rework(@press, needs, previous, added_count, most_sheets, edit @rng, edit @budget) else return
+
+  var next = copy draft
+  @budget.left -= 8 * from  // Copying a draft takes time too.
+  next.replace(removed, added)
+  edit rung = @rungs.get_or_insert_by(to, () => Rung { current: next, best: next })
+  if next.sheets < rung.best.sheets { rung.best = next }
+  rung.current = next
+}
+
+// Returns the best layouts that were found for each of a few numbers of layouts, among them the
+// cheapest. `cost` takes a number of layouts and a number of sheets.
+pub fn search(
+  press: Press,
+  needs: [Need],
+  steps_per_card: Int,
+  cost: fn(Int, Int) -> Cost,
+) -> List<List<Pattern>> {
+  require not needs.is_empty()
+
+  start = Draft(needs, press.fewest_layouts(needs))
+  fewest = start.patterns.size
+  first_budget = steps_per_card * min(needs.size + press.positions, largest_budgeted_size)
+  var state = Search {
+    press,
+    rungs: Map.of_pairs([(fewest, Rung { current: start, best: start })]),
+    rng: random.new(0),
+    budget: Budget { left: first_budget },
+    first_budget,
+    ample_sheets: needs.sum(need => need.count + press.minimum_run) + press.minimum_run,
+  }
+
+  var cheapest = fewest
+  while not state.budget.is_spent() {
+    to = max(cheapest + [-1, 0, 0, 1][state.rng.below(4)], fewest)
+    state.step(to + [-1, 0, 0, 0, 1][state.rng.below(5)], to)
+    state.budget.left -= 10
+
+    costs = state.rungs.map((count, rung) => (cost(count, rung.best.sheets), count))
+    cheapest = costs.min()?.1 else panic("the cheapest rung is always kept")
+    state.rungs.retain((count, _) => (count - cheapest).abs() <= 1)
+  }
+
+  state.rungs.map((_, rung) => rung.best.tidied(press))
+}
