@@ -1,4 +1,4 @@
-// cardplan [FILE]
+// cardplan [--effort N] [FILE]
 //
 // Reads a job from the file, or from standard input, and prints a plan for it.
 import cli
@@ -10,7 +10,8 @@ import ./report
 
 // Shares a game's cards among printing sheets, and chooses how many of each sheet to print.
 data Options {
-  file: cli.File?,  // the pledges, deck lists, spoilage allowance and printer's prices
+  file: cli.File?,              // the pledges, deck lists, spoilage allowance and printer's prices
+  effort: planner.Effort = 10,  // how long to search for a cheaper plan
 }
 
 Options is cli.Cli { file as "FILE" }
@@ -32,8 +33,11 @@ fn main() -> u8 {
   }
 
   text = input.utf8() else return stop(:invalid_job, "the job file isn't UTF-8 text")
-  plan = planner.plan_job(job_file.parse(text)) catch e { return stop(:invalid_job, "{e}") }
-  io.with_stdout(print => print(report.write(plan))) catch e {
+  outcome = planner.plan_job(job_file.parse(text), options.effort) catch e {
+    return stop(:invalid_job, "{e}")
+  }
+
+  io.with_stdout(print => print(report.write(outcome))) catch e {
     return stop(:write_failed, "the plan is incomplete: {e}")
   }
 

@@ -35,6 +35,7 @@ test "a missing file or a wrong option exits with 2" with scenarios {
     expect run_command("x")
       == CommandResult { exit_code: 2, stderr: "cardplan: \"x\": no such file or folder\n" }
     expect run_command("--fast job.txt").exit_code == 2
+    expect run_command("--effort 0 job.txt").exit_code == 2
     expect run_command("--help").stdout.contains("usage")
   })
 }

@@ -1,8 +1,8 @@
-import ./job { Stock }
+import ./job { Price }
 import ./samples { small_job }
 
 test "each stock gets layouts of its own" {
-  expect plan_job(small_job()).layouts == [
+  expect plan_job(small_job(), 1).plan.layouts == [
     Layout { stock: 0, run: 83, cards: [0, 0, 0, 0, 1, 1] },
     Layout { stock: 1, run: 9, cards: [2, 2, 2, 2, 2, 2] },
   ]
@@ -11,13 +11,30 @@ test "each stock gets layouts of its own" {
 test "a run is a multiple of the step, and at least the minimum" {
   job = small_job()
   stocks = job.stocks.map(stock => Stock { ..stock, minimum_run: 30, run_step: 25 })
-  expect plan_job(Job { ..job, stocks }).layouts == [
+  expect plan_job(Job { ..job, stocks }, 1).plan.layouts == [
     Layout { stock: 0, run: 100, cards: [0, 0, 0, 0, 1, 1] },
     Layout { stock: 1, run: 50, cards: [2, 2] },
   ]
 }
 
 test "a card that nobody needs isn't printed" {
-  expect plan_job(Job { ..small_job(), pledges: [] }).layouts
+  expect plan_job(Job { ..small_job(), pledges: [] }, 1).plan.layouts
     == [Layout { stock: 1, run: 2, cards: [2, 2, 2, 2, 2] }]
+}
+
+fn with_plates_at(plate_price: Price) -> Outcome {
+  job = small_job()
+  plan_job(Job { ..job, stocks: job.stocks.map(stock => Stock { ..stock, plate_price }) }, 1)
+}
+
+test "another layout is used only if the sheets that it saves are worth more than its plates" {
+  // A second layout saves 9 sheets, at 0.50 each.
+  expect with_plates_at(4.5).candidates[0] == [
+    Candidate { layout_count: 1, sheets: 83, is_chosen: true },
+    Candidate { layout_count: 2, sheets: 74, is_chosen: false },
+  ]
+
+  cheaper = with_plates_at(4.49).plan
+  expect cheaper.layouts.map(layout => layout.stock) == [0, 0, 1]
+  expect cheaper.cost() == 3 * 4_4900 + (74 + 9) * 5000
 }

@@ -2,6 +2,7 @@
 import unicode { Align, format_table }
 import ./job { Card }
 import ./plan { Cost, Plan, cost_of }
+import ./planner { Candidate, Outcome }
 import ./sheet { Side, Turn, row_name }
 import ./sorting
 
@@ -56,6 +57,23 @@ fn summary_row(name: Str, counts: [Int], cost: Cost) -> List<Text> {
   for count in counts { row.push(count.with_commas()) }
   row.push(money(cost))
   row
+}
+
+fn comparison(plan: Plan, index: Size, candidates: [Candidate]) -> Text {
+  stock = plan.job.stocks[index]
+  var rows: List<List<Text>> = [["Layouts", "Sheets", "Plates", "Printing", "Cost"]]
+  for candidate in candidates {
+    rows.push([
+      candidate.layout_count.with_commas(),
+      candidate.sheets.with_commas(),
+      money(cost_of(stock, candidate.layout_count, 0)),
+      money(cost_of(stock, 0, candidate.sheets)),
+      money(cost_of(stock, candidate.layout_count, candidate.sheets)),
+      if candidate.is_chosen { "chosen" } else { "" },
+    ])
+  }
+
+  "BEST FOUND for {stock.name}\n" + indented(format_table(rows, List.filled(5, Align.right)))
 }
 
 table turning_instructions(turn: Turn) -> Str {
@@ -137,9 +155,14 @@ fn deck_section(plan: Plan, deck: Size, sources: [List<Text>]) -> Text {
     """
 }
 
-pub fn write(plan: Plan) -> Text {
+pub fn write(outcome: Outcome) -> Text {
+  plan = outcome.plan
   backs = back_codes(plan.job.cards)
   var parts: List<Text> = [summary(plan)]
+  for stock, candidates in outcome.candidates {
+    if candidates.size > 1 { parts.push(comparison(plan, stock, candidates)) }
+  }
+
   for index in 0..plan.layouts.size { parts.push(layout_section(plan, index, backs)) }
 
   sources = sorting.sources(plan)

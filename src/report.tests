@@ -14,5 +14,6 @@ test "money is never rounded" {
 test "a deck that isn't printed is pointed out" {
   job = Job { ..small_job(), pledges: [] }
   plan = Plan.checked(job, Demand.of(job), [Layout { stock: 1, run: 10, cards: [2] }])
-  expect write(plan).contains("DECK Base: not printed, as it has no backers and no spares\n")
+  expect write(Outcome { plan, candidates: [] })
+    .contains("DECK Base: not printed, as it has no backers and no spares\n")
 }

@@ -4,6 +4,11 @@ SUMMARY
   Foil         1       9      54        0  104.50
   Total        2      92     494       58  246.00
 
+BEST FOUND for Linen
+  Layouts  Sheets  Plates  Printing    Cost
+        1      83  100.00     41.50  141.50  chosen
+        2      74  200.00     37.00  237.00
+
 LAYOUT 1: print 83 sheets of Linen
   Paper: 310 gsm. Finish: linen.
   Turn the sheet left to right, like a page. Print each back upright.
