@@ -1,5 +1,6 @@
 // These tests run the real main on a simulated machine.
 import server/scenarios { CommandResult, run_command, start_command }
+import ./audit { Game }
 import ./samples { small_job_file }
 
 const small_plan: Str = embed "../test/small_plan.txt"
@@ -45,5 +46,14 @@ test "a reader that goes away ends the tool with 141" with scenarios {
     process = start_command("job.txt")
     process.close_output()
     expect process.wait_for_exit(1m) == 141
+  })
+}
+
+test "following the printed plan gives every backer the right cards" (game: Game) with scenarios {
+  set_time_limit(120s)
+  with_tool(() => {
+    run = run_command("--effort 1", input: game.file())
+    expect run.exit_code == 0 and run.stderr == ""
+    game.audit(run.stdout)
   })
 }
