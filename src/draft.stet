@@ -27,6 +27,12 @@ pub fn Draft.needs_without(self, indexes: [Int]) -> List<Need> {
   needs
 }
 
+// Roughly how many of a layout's cards are blank or surplus.
+pub fn Draft.waste(self, index: Int, press: Press) -> Int {
+  one = @patterns[index]
+  (press.positions - one.cards.size) * one.run + one.cards.sum(card => min(@spare[card], one.run))
+}
+
 pub fn Draft.replace(edit self, indexes: [Int], take added: List<Pattern>) {
   for index in reverse indexes.sorted() {
     removed = @patterns.remove(index)

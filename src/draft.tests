@@ -17,6 +17,10 @@ test "what's missing without a layout allows for the others" {
   expect draft.needs_without([2]) == []
 }
 
+test "a layout's waste is its blanks and its cards' surplus" {
+  expect [0, 1, 2].map(index => three_layouts().waste(index, press)) == [2, 5 + 4, 4 + 2]
+}
+
 test "replacing layouts gives the same draft as starting again" {
   var draft = three_layouts()
   added = Pattern { run: 12, cards: [0, 2] }

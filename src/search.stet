@@ -14,8 +14,9 @@ import ./rework { rework }
 // The budget grows with the problem, up to this many cards and positions.
 const largest_budgeted_size = 1_000
 
-// At first, a step may add up to this share of an average run, so as not to get stuck.
-const first_tolerance = 0.2
+// At first, a step may add some sheets, so as not to get stuck. It may add up to this share of an
+// average run, divided among the layouts, or else a draft with many would drift far from its best.
+const first_tolerance = 0.8
 
 // The drafts that have one number of layouts.
 type Rung { current: Draft, best: Draft }
@@ -29,12 +30,19 @@ type Search {
   ample_sheets: Int,  // It's more than any sensible draft has.
 }
 
-// Layouts with like runs have most to gain from each other, so those are favored.
+// Favors a layout that wastes a lot, and others with like runs, which have most to gain from it.
 fn Search.choose_layouts(edit self, layout_count: Int, wanted: Int) -> List<Int> {
-  span = if @rng.chance(0.6) { min(layout_count, 2 * wanted + 2) } else { layout_count }
-  start = @rng.between(0, layout_count - span)
-  var chosen = List<Int>()
-  while chosen.size < wanted { chosen.push_unique(start + @rng.below(span)) }
+  drawn = List.filled_by(@rng.between(1, 8), _ => @rng.below(layout_count))
+  draft = @rungs[layout_count].current
+  first = drawn.max_by(index => draft.waste(index, @press)) else panic("at least one was drawn")
+
+  reach = if @rng.chance(0.9) { wanted + 1 } else { layout_count }
+  var chosen: List<Int> = [first]
+  while chosen.size < wanted {
+    chosen.push_unique(@rng.between(max(first - reach, 0), min(first + reach, layout_count - 1)))
+  }
+
+  @rng.shuffle(edit chosen)
   chosen
 }
 
@@ -44,7 +52,7 @@ fn Search.ceiling(edit self, from: Int, to: Int) -> Int {
   if from != to { return sheets - 1 }
 
   share = first_tolerance * F64(@budget.left) / F64(@first_budget) * @rng.float() * @rng.float()
-  sheets + ((share * F64(sheets / to)).to_int() else panic("it's a share of an Int"))
+  sheets + ((share * F64(sheets) / F64(to * to)).to_int() else panic("it's a share of an Int"))
 }
 
 // Tries to turn the draft that has `from` layouts into a good one with `to`.
