@@ -1,4 +1,5 @@
 // Plans a whole job, one stock at a time.
+import parallel
 import ./demand { Demand }
 import ./job { Job, Stock }
 import ./pattern { Need, Pattern, Press, total_run }
@@ -9,6 +10,10 @@ import ./search { search }
 pub type Effort = Int where 1 <= it <= 1_000_000
 
 const steps_per_effort = 40_000
+
+// One search can get stuck, so several run side by side. Their number is fixed, and not the number
+// of cores, so that a job gets the same plan on every machine.
+const seeds = [0, 1, 2, 3]
 
 // One way to print a stock's cards, which the report compares with the others.
 pub data Candidate { layout_count: Int, sheets: Int, is_chosen: Bool }
@@ -47,8 +52,11 @@ fn Batch.cost(self, layout_count: Int, steps: Int) -> Cost {
 fn Batch.ways_to_print(self, effort: Effort) -> List<List<Pattern>> {
   if @needs.is_empty() { return [] }
 
-  var ways =
-    search(@press, @needs, effort * steps_per_effort, (count, steps) => @cost(count, steps))
+  found = parallel.map(seeds, seed => {
+    search(@press, @needs, effort * steps_per_effort, seed, (count, steps) => @cost(count, steps))
+  })
+
+  var ways = found.flat_map(some_ways => some_ways)
   ways.sort_by(way => (way.size, total_run(way)))
   ways.dedup_by(way => way.size)
   ways

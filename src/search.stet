@@ -84,6 +84,7 @@ pub fn search(
   press: Press,
   needs: [Need],
   steps_per_card: Int,
+  seed: Int,
   cost: fn(Int, Int) -> Cost,
 ) -> List<List<Pattern>> {
   require not needs.is_empty()
@@ -94,7 +95,7 @@ pub fn search(
   var state = Search {
     press,
     rungs: Map.of_pairs([(fewest, Rung { current: start, best: start })]),
-    rng: random.new(0),
+    rng: random.new(seed),
     budget: Budget { left: first_budget },
     first_budget,
     ample_sheets: needs.sum(need => need.count + press.minimum_run) + press.minimum_run,
