@@ -1,0 +1,48 @@
+#!/bin/sh
+# Runs the example, and jobs that are far larger than any real one, through the built program.
+set -eu
+
+# Takes decks, cards per deck, columns and rows, plate price, sheet price and the most backers.
+job() {
+  awk -v decks="$1" -v size="$2" -v extent="$3" -v plates="$4" -v sheet="$5" -v backers="$6" 'BEGIN {
+    print "spoilage = 3%\n[stock S]\npaper = p\nfinish = f\nturn = left-right"
+    print "columns = " extent "\nrows = " extent "\nplate price = " plates "\nsheet price = " sheet
+    for (deck = 1; deck <= decks; deck++) {
+      print "[deck D" deck "]\nstock = S\nback = B" deck % 3
+      for (card = 1; card <= size; card++) print 1 + (card * card + deck) % 4 " x C" card
+      printf "[pledge P%d]\nbackers = %d\n1 x D%d\n", deck, backers / (1 + deck * 7 % 23), deck
+    }
+  }'
+}
+
+# Checks that a plan accounts for this many cards, with none short and its surplus exact.
+expect_cards() {
+  tr -d , < plan | awk -v expected="$1" '
+    $1 ~ /^#/ && $7 == "layout" { cards++; if ($6 < 0 || $5 - $4 != $6) wrong++ }
+    END { if (cards != expected || wrong) { print cards " cards, " wrong + 0 " wrong"; exit 1 } }'
+}
+
+# Checks that the surplus is at most this percentage of what's needed.
+expect_surplus_within() {
+  tr -d , < plan | awk -v most="$1" '$1 == "Total" && 100 * $5 > most * $4 { print; exit 1 }'
+}
+
+example="$(dirname "$0")/../examples/emberfall.txt"
+"$PROGRAM" "$example" > plan
+grep -qE '^  Total +4 +4,975 +80,955 +1,170 +3,245.75$' plan
+"$PROGRAM" "$example" | cmp - plan
+
+job 10 100 8 100 0.5 30000 | "$PROGRAM" > plan
+expect_cards 1000
+expect_surplus_within 2
+
+job 1000 100 10 150 0.5 30000 | "$PROGRAM" --effort 1 > plan
+expect_cards 100000
+
+# The largest sheet, prices and quantities, and then the smallest sheet with free plates.
+job 100 100 50 1000000000 1000000000 240000000 | "$PROGRAM" > plan
+expect_cards 10000
+
+job 100 100 1 0 0.0001 240000000 | "$PROGRAM" > plan
+expect_cards 10000
+expect_surplus_within 0
