@@ -13,3 +13,15 @@
 5. The printer can run every layout: it fits the sheet, and its run is a length that the printer takes.
 6. The cost is exactly the plates plus the sheets, and I'm never shown a cheaper plan than the one that was chosen.
 7. Following the sorting instructions puts every pile with its own card and deck.
+
+## Other rules
+- A card belongs to one deck. The same name in two decks is two cards, with piles of their own.
+- Two stocks never share a sheet, even if their paper and finish read the same, since their cards may differ in size.
+- The names of stocks, decks, cards and pledges are compared without regard to case. Backs are the same only if they're spelled exactly alike.
+- A name that's listed twice, an unknown setting and a setting below a section's list are mistakes, and no plan is printed.
+- A position that would only make surplus is left blank, and blanks don't count as surplus.
+- Of two plans that cost the same, the one with fewer layouts is chosen.
+- A deck with no backers and no spares isn't printed, and the plan says so.
+- When a sheet is turned top to bottom, its backs are printed upside down, so that a cut card is upright on both sides when it's turned like a page.
+- Prices have up to four decimal places and no currency, and costs are never rounded. The spoilage allowance has up to two places, and is at most 100%.
+- To keep the arithmetic exact and the memory small, a count, a price and the number needed of one card are each at most 1,000,000,000, and a sheet has at most 50 columns and 50 rows.
