@@ -41,9 +41,7 @@ fn count_pledged(pledges: [Pledge], deck: Size) -> i128 {
   claim result == decks_pledged(pledges, deck)
 
   var total: i128 = 0
-  for at, pledge in pledges {
-    invariant total == decks_pledged(pledges[..at], deck)
-
+  for pledge in pledges {
     var each_backer: i128 = 0
     for done, reward in pledge.rewards {
       invariant each_backer

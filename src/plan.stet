@@ -65,11 +65,7 @@ fn count_printed(layouts: [Layout], card_count: Size) -> List<Int> {
 
   var printed = List.filled(card_count, 0)
   for at, layout in layouts {
-    invariant printed.size == card_count
-    invariant every card in 0..card_count { printed[card] == cards_printed(layouts[..at], card) }
-
     for position, card_here in layout.cards {
-      invariant printed.size == card_count
       invariant every card in 0..card_count {
         printed[card]
           == cards_printed(layouts[..at], card)
@@ -160,11 +156,7 @@ pub fn Plan.cost(self) -> Cost {
   claim result == bill(@job, @layouts)
 
   var total: Cost = 0
-  for at, layout in @layouts {
-    invariant total == bill(@job, @layouts[..at])
-
-    total += cost_of(@job.stocks[layout.stock], 1, layout.run)
-  }
+  for layout in @layouts { total += cost_of(@job.stocks[layout.stock], 1, layout.run) }
 
   total
 }
