@@ -50,7 +50,7 @@ There can be any number of each section, in any order. A line that begins with `
 ## The plan
 
 - **Summary:** the layouts, sheets, surplus and cost for each stock.
-- **Best found:** what it would cost with more or fewer layouts.
+- **Best found:** what it would cost with fewer layouts, or with more where they save sheets.
 - **Each layout:** its run length, its front and its back, and how to label the piles once it's cut. Each side is drawn as you'd see it when facing that side, and `-` is a blank. The printer has to center the grid on the sheet, and turn the sheet as the plan says.
 - **Each deck:** which piles hold each card, how many are needed, and how many are surplus.
 

@@ -48,7 +48,8 @@ fn Batch.cost(self, layout_count: Int, steps: Int) -> Cost {
   cost_of(@terms, layout_count, steps * @terms.run_step)
 }
 
-// Returns the best that was found for each number of layouts, with the fewest first.
+// Returns the best that was found for each number of layouts, with the fewest first. A way with
+// more layouts is left out unless it saves sheets.
 fn Batch.ways_to_print(self, effort: Effort) -> List<List<Pattern>> {
   if @needs.is_empty() { return [] }
 
@@ -56,9 +57,13 @@ fn Batch.ways_to_print(self, effort: Effort) -> List<List<Pattern>> {
     search(@press, @needs, effort * steps_per_effort, seed, (count, steps) => @cost(count, steps))
   })
 
-  var ways = found.flat_map(some_ways => some_ways)
-  ways.sort_by(way => (way.size, total_run(way)))
-  ways.dedup_by(way => way.size)
+  var ways = List<List<Pattern>>()
+  for way in found
+      .flat_map(each_search => each_search)
+      .sorted_by(way => (way.size, total_run(way))) {
+    if ways.all(earlier => total_run(way) < total_run(earlier)) { ways.push(way) }
+  }
+
   ways
 }
 

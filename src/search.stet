@@ -1,9 +1,9 @@
 // Looks for the cheapest layouts for one stock.
 //
 // With a given number of layouts, the cheapest draft is the one with the fewest sheets. So the
-// search keeps a draft for the number of layouts that's cheapest so far, and for one more and one
-// fewer. Each step reworks a few layouts of one draft, either to improve it or to give a neighbor a
-// better one.
+// search keeps a draft for the number of layouts that's cheapest so far, for one fewer, and for one
+// and two more, since two more can pay where one doesn't. Each step reworks a few layouts of one
+// draft, either to improve it or to give a neighbor a better one.
 import random { Rng }
 import ./draft { Draft }
 import ./pair { Budget }
@@ -103,13 +103,13 @@ pub fn search(
 
   var cheapest = fewest
   while not state.budget.is_spent() {
-    to = max(cheapest + [-1, 0, 0, 1][state.rng.below(4)], fewest)
+    to = max(cheapest + [-1, -1, 0, 0, 0, 0, 1, 1, 2][state.rng.below(9)], fewest)
     state.step(to + [-1, 0, 0, 0, 1][state.rng.below(5)], to)
     state.budget.left -= 10
 
     costs = state.rungs.map((count, rung) => (cost(count, rung.best.sheets), count))
     cheapest = costs.min()?.1 else panic("the cheapest rung is always kept")
-    state.rungs.retain((count, _) => (count - cheapest).abs() <= 1)
+    state.rungs.retain((count, _) => cheapest - 1 <= count <= cheapest + 2)
   }
 
   state.rungs.map((_, rung) => rung.best.tidied(press))

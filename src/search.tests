@@ -52,11 +52,28 @@ test "a small problem costs no more than the best of every plan with up to three
   set_time_limit(120s)
   press = Press { positions, minimum_run }
   plain = counts.map(count => Int(count))
-  (layouts, sheets) = cheapest(press, plain, plate_price, 10_000)
+  (layouts, sheets) = cheapest(press, plain, plate_price, 100_000)
   for count in 1..=3 {
     best = best_total(press, needs_of(plain), count) else continue
     expect layouts * plate_price + sheets <= count * plate_price + best
   }
+}
+
+test "two more layouts are found to pay where one more doesn't" {
+  expect cheapest(Press { positions: 3, minimum_run: 1 }, [14, 23, 22], 1, 10_000) == (3, 20)
+  expect cheapest(Press { positions: 3, minimum_run: 3 }, [20, 11, 13, 9, 15], 1, 10_000) == (3, 23)
+}
+
+// These were the hardest of 150,000 small problems, and a tenth of this budget misses them.
+test "the hardest small problems are solved" {
+  expect cheapest(Press { positions: 4, minimum_run: 3 }, [23, 20, 21, 15, 16], 1, 100_000)
+    == (3, 24)
+  expect cheapest(Press { positions: 4, minimum_run: 6 }, [21, 17, 19, 23, 7], 1, 100_000)
+    == (3, 22)
+  expect cheapest(Press { positions: 4, minimum_run: 1 }, [16, 24, 10, 21, 1], 1, 100_000)
+    == (3, 18)
+  expect cheapest(Press { positions: 4, minimum_run: 3 }, [19, 20, 14, 18, 13], 1, 100_000)
+    == (3, 21)
 }
 
 test "with no budget, the fewest layouts still cover the needs" {
