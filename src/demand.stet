@@ -37,6 +37,20 @@ pub spec fn cards_required(job: Job, card: Int) -> Int {
   job.cards[card].copies * decks_required(job, job.cards[card].deck)
 }
 
+// The limit is the one in NOTES.md, and not `max_count`, so that the code can't lower it unnoticed.
+// The limit on decks follows from the one on cards, unless the deck is empty.
+spec fn deck_is_within_limits(job: Job, deck: Int) -> Bool {
+  require 0 <= deck < job.decks.size
+
+  decks_required(job, deck) <= 1_000_000_000 and every card in 0..job.cards.size {
+    if job.cards[card].deck == deck { cards_required(job, card) <= 1_000_000_000 }
+  }
+}
+
+pub spec fn is_within_limits(job: Job) -> Bool {
+  every deck in 0..job.decks.size { deck_is_within_limits(job, deck) }
+}
+
 fn count_pledged(pledges: [Pledge], deck: Size) -> i128 {
   claim result == decks_pledged(pledges, deck)
 
@@ -67,6 +81,7 @@ fn allowance(pledged: Count, spoilage: Percent) -> Int {
 // Returns none if the numbers are too large.
 fn order_of(job: Job, deck: Size) -> Order? {
   require deck < job.decks.size
+  claim (result is none) == (decks_required(job, deck) > max_count)
   claim if result is some(order) {
     order.pledged == decks_pledged(job.pledges, deck)
       and order.pledged + order.spare == decks_required(job, deck)
@@ -74,6 +89,7 @@ fn order_of(job: Job, deck: Size) -> Order? {
 
   pledged = try Count.of(count_pledged(job.pledges, deck))
   spare = try Count.of(allowance(pledged, job.spoilage) + job.decks[deck].spares)
+  if pledged + spare > max_count { return none }
   Order { pledged, spare }
 }
 
@@ -88,7 +104,15 @@ pub spec fn Demand.is_for(self, job: Job) -> Bool {
 }
 
 pub fn Demand.of(job: Job) -> Demand {
+  claim succeeds == is_within_limits(job)
   claim if succeeds { result.is_for(job) }
+
+  // A refusal names a deck that really is too large.
+  claim if fails TooMany { deck: name } {
+    any deck in 0..job.decks.size {
+      job.decks[deck].name == name and not deck_is_within_limits(job, deck)
+    }
+  }
 
   var orders = List<Order>(), needed = List<Count>()
   for index, deck in job.decks {

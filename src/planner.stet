@@ -1,6 +1,6 @@
 // Plans a whole job, one stock at a time.
 import parallel
-import ./demand { Demand }
+import ./demand { Demand, is_within_limits }
 import ./job { Job, Stock }
 import ./pattern { Need, Pattern, Press, total_run }
 import ./plan { Cost, Layout, Plan, cost_of }
@@ -68,6 +68,7 @@ fn Batch.ways_to_print(self, effort: Effort) -> List<List<Pattern>> {
 }
 
 pub fn plan_job(job: Job, effort: Effort) -> Outcome {
+  claim succeeds == is_within_limits(job)
   claim if succeeds { result.plan.job == job }
 
   demand = Demand.of(job)

@@ -1,5 +1,6 @@
-import ./job { Price }
-import ./samples { small_job }
+import ./job { Card, Deck, Price }
+import ./samples { linen, small_job }
+import ./sheet { Grid }
 
 test "each stock gets layouts of its own" {
   expect plan_job(small_job(), 1).plan.layouts == [
@@ -37,4 +38,33 @@ test "another layout is used only if the sheets that it saves are worth more tha
   cheaper = with_plates_at(4.49).plan
   expect cheaper.layouts.map(layout => layout.stock) == [0, 0, 1]
   expect cheaper.cost() == 3 * 4_4900 + (74 + 9) * 5000
+}
+
+// The claims say that such a job isn't refused, but an overflow in the search would be a panic.
+// test/large.sh tries the same on the largest sheet.
+test "a job with the largest counts and prices is planned" {
+  billion = 1_000_000_000
+  extent = each(1, 2)
+  stock = Stock {
+    ..linen(),
+    grid: Grid { columns: extent, rows: extent },
+    plate_price: each(Price(0), Price(1_000_000_000)),
+    sheet_price: 1_000_000_000,
+    minimum_run: each(1, billion),
+    run_step: each(1, billion - 1, billion),
+  }
+
+  job = Job {
+    spoilage: 100,
+    stocks: [stock],
+    decks: [Deck { name: "Many", spares: billion }, Deck { name: "One", spares: 1 }],
+    cards: [
+      Card { name: "A", back: "Ember", deck: 0, copies: 1, stock: 0 },
+      Card { name: "B", back: "Ember", deck: 1, copies: billion, stock: 0 },
+      Card { name: "C", back: "Ember", deck: 1, copies: 1, stock: 0 },
+    ],
+    pledges: [],
+  }
+
+  expect plan_job(job, 1).plan.demand.needed == [billion, billion, 1]
 }

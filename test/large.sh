@@ -46,3 +46,26 @@ expect_cards 10000
 job 100 100 1 0 0.0001 240000000 | "$PROGRAM" > plan
 expect_cards 10000
 expect_surplus_within 0
+
+# A card that's needed a billion times beside one that's needed once, on the most extreme terms.
+for terms in 'run step = 1' 'run step = 999999999' 'minimum run = 1000000000'; do
+  "$PROGRAM" --effort 1 > plan <<JOB
+spoilage = 100%
+[stock S]
+paper = p
+finish = f
+turn = top-bottom
+columns = 50
+rows = 50
+plate price = 0
+sheet price = 1000000000
+$terms
+[deck D]
+stock = S
+back = B
+spares = 1
+1000000000 x Common
+1 x Rare
+JOB
+  expect_cards 2
+done
