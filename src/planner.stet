@@ -1,5 +1,9 @@
 // Plans a whole job, one stock at a time.
 import parallel
+import ./choice {
+  Candidate, choice_is_printed, find_best, is_best_choice, layouts_on, other_stocks_are_ignored,
+  sheets_on,
+}
 import ./demand { Demand, is_within_limits }
 import ./job { Job, Stock }
 import ./pattern { Need, Pattern, Press, total_run }
@@ -15,11 +19,12 @@ const steps_per_effort = 40_000
 // of cores, so that a job gets the same plan on every machine.
 const seeds = [0, 1, 2, 3]
 
-// One way to print a stock's cards, which the report compares with the others.
-pub data Candidate { layout_count: Int, sheets: Int, is_chosen: Bool }
-
 // `candidates` has a list for each of the job's stocks, with the fewest layouts first.
-pub data Outcome { plan: Plan, candidates: List<List<Candidate>> }
+pub type Outcome { pub readonly plan: Plan, pub readonly candidates: List<List<Candidate>> }
+  claim @candidates.size == @plan.job.stocks.size and every stock in 0..@candidates.size {
+    is_best_choice(@plan.job.stocks[stock], @candidates[stock])
+      and choice_is_printed(@candidates[stock], @plan.layouts, stock)
+  }
 
 // The cards to print on one stock. Each Need's card is an index into `cards`.
 type Batch { stock: Size, terms: Stock, press: Press, cards: List<Size>, needs: List<Need> }
@@ -42,6 +47,14 @@ fn Batch.of(job: Job, demand: Demand, stock: Size) -> Batch {
 fn Batch.layout(self, found: Pattern) -> Layout {
   cards = found.cards.map(card => @cards[card]).sorted()
   Layout { stock: @stock, run: found.run * @terms.run_step, cards }
+}
+
+fn Batch.layouts(self, way: [Pattern]) -> List<Layout> {
+  claim every layout in result { layout.stock == @stock }
+  claim layouts_on(result, @stock) == way.size
+  claim sheets_on(result, @stock) == way.sum(found => found.run) * @terms.run_step
+
+  way.map(found => @layout(found))
 }
 
 fn Batch.cost(self, layout_count: Int, steps: Int) -> Cost {
@@ -67,6 +80,24 @@ fn Batch.ways_to_print(self, effort: Effort) -> List<List<Pattern>> {
   ways
 }
 
+// Returns the layouts of the cheapest way, and a candidate for each way.
+fn Batch.choose(self, ways: [List<Pattern>]) -> (List<Layout>, List<Candidate>) {
+  claim every layout in result.0 { layout.stock == @stock }
+  claim result.1.size == ways.size
+  claim is_best_choice(@terms, result.1)
+  claim choice_is_printed(result.1, result.0, @stock)
+
+  var candidates = ways.map(way => Candidate {
+    layout_count: way.size,
+    sheets: total_run(way) * @terms.run_step,
+    is_chosen: false,
+  })
+
+  chosen = find_best(@terms, candidates) else return ([], [])
+  candidates[chosen].is_chosen = true
+  (@layouts(ways[chosen]), candidates)
+}
+
 pub fn plan_job(job: Job, effort: Effort) -> Outcome {
   claim succeeds == is_within_limits(job)
   claim if succeeds { result.plan.job == job }
@@ -74,20 +105,22 @@ pub fn plan_job(job: Job, effort: Effort) -> Outcome {
   demand = Demand.of(job)
   var layouts = List<Layout>(), candidates = List<List<Candidate>>()
   for stock in 0..job.stocks.size {
-    batch = Batch.of(job, demand, stock)
-    ways = batch.ways_to_print(effort)
+    invariant candidates.size == stock
+    invariant every layout in layouts { layout.stock < stock }
+    invariant every done in 0..stock { is_best_choice(job.stocks[done], candidates[done]) }
+    invariant every done in 0..stock { choice_is_printed(candidates[done], layouts, done) }
 
-    // A tie goes to the first, which has fewer layouts to sort.
-    chosen = ways.find_min_by(way => batch.cost(way.size, total_run(way)))
-    if chosen is some(index) {
-      layouts.append(ways[index].map(found => batch.layout(found)))
+    batch = Batch.of(job, demand, stock)
+    (its_layouts, its_candidates) = batch.choose(batch.ways_to_print(effort))
+    prove every done in 0..stock {
+      choice_is_printed(candidates[done], layouts + its_layouts, done)
+    } by {
+      other_stocks_are_ignored(candidates[done], layouts, its_layouts, done)
     }
 
-    candidates.push(List.filled_by(ways.size, index => Candidate {
-      layout_count: ways[index].size,
-      sheets: total_run(ways[index]) * batch.terms.run_step,
-      is_chosen: chosen == index,
-    }))
+    proof other_stocks_are_ignored(its_candidates, layouts, its_layouts, stock)
+    layouts.append(its_layouts)
+    candidates.push(its_candidates)
   }
 
   plan = Plan.checked(job, demand, layouts) catch fault {

@@ -1,8 +1,9 @@
 // Writes a plan out for the creator and the printer.
 import unicode { Align, format_table }
-import ./job { Card }
+import ./choice { Candidate, layouts_on, sheets_on }
+import ./job { Card, Stock }
 import ./plan { Cost, Plan, cost_of }
-import ./planner { Candidate, Outcome }
+import ./planner { Outcome }
 import ./sheet { Side, Turn, row_name }
 import ./sorting
 
@@ -59,20 +60,38 @@ fn summary_row(name: Str, counts: [Int], cost: Cost) -> List<Text> {
   row
 }
 
-fn comparison(plan: Plan, index: Size, candidates: [Candidate]) -> Text {
-  stock = plan.job.stocks[index]
-  var rows: List<List<Text>> = [["Layouts", "Sheets", "Plates", "Printing", "Cost"]]
-  for candidate in candidates {
-    rows.push([
-      candidate.layout_count.with_commas(),
-      candidate.sheets.with_commas(),
-      money(cost_of(stock, candidate.layout_count, 0)),
-      money(cost_of(stock, 0, candidate.sheets)),
-      money(cost_of(stock, candidate.layout_count, candidate.sheets)),
-      if candidate.is_chosen { "chosen" } else { "" },
-    ])
+fn comparison_rows(outcome: Outcome, index: Size) -> List<List<Text>> {
+  require index < outcome.candidates.size
+
+  // A row that's marked has the numbers of the layouts that are printed.
+  claim every row in result {
+    if row[5] == "chosen" {
+      row[0] == decimal_with_commas(layouts_on(outcome.plan.layouts, index))
+        and row[1] == decimal_with_commas(sheets_on(outcome.plan.layouts, index))
+    }
   }
 
+  stock = outcome.plan.job.stocks[index]
+  outcome.candidates[index].map(candidate => comparison_row(stock, candidate))
+}
+
+fn comparison_row(stock: Stock, candidate: Candidate) -> List<Text> {
+  claim result.size == 6 and (result[5] == "chosen") == candidate.is_chosen
+
+  [
+    candidate.layout_count.with_commas(),
+    candidate.sheets.with_commas(),
+    money(cost_of(stock, candidate.layout_count, 0)),
+    money(cost_of(stock, 0, candidate.sheets)),
+    money(cost_of(stock, candidate.layout_count, candidate.sheets)),
+    if candidate.is_chosen { "chosen" } else { "" },
+  ]
+}
+
+fn comparison(outcome: Outcome, index: Size) -> Text {
+  stock = outcome.plan.job.stocks[index]
+  var rows: List<List<Text>> = [["Layouts", "Sheets", "Plates", "Printing", "Cost"]]
+  rows.append(comparison_rows(outcome, index))
   "BEST FOUND for {stock.name}\n" + indented(format_table(rows, List.filled(5, Align.right)))
 }
 
@@ -160,7 +179,7 @@ pub fn write(outcome: Outcome) -> Text {
   backs = back_codes(plan.job.cards)
   var parts: List<Text> = [summary(plan)]
   for stock, candidates in outcome.candidates {
-    if candidates.size > 1 { parts.push(comparison(plan, stock, candidates)) }
+    if candidates.size > 1 { parts.push(comparison(outcome, stock)) }
   }
 
   for index in 0..plan.layouts.size { parts.push(layout_section(plan, index, backs)) }

@@ -1,6 +1,5 @@
-import ./demand { Demand }
 import ./job { Job }
-import ./plan { Layout }
+import ./planner { plan_job }
 import ./samples { small_job }
 
 test "money is never rounded" {
@@ -13,7 +12,6 @@ test "money is never rounded" {
 
 test "a deck that isn't printed is pointed out" {
   job = Job { ..small_job(), pledges: [] }
-  plan = Plan.checked(job, Demand.of(job), [Layout { stock: 1, run: 10, cards: [2] }])
-  expect write(Outcome { plan, candidates: [] })
+  expect write(plan_job(job, 1))
     .contains("DECK Base: not printed, as it has no backers and no spares\n")
 }
