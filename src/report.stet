@@ -1,10 +1,11 @@
 // Writes a plan out for the creator and the printer.
 import unicode { Align, format_table }
 import ./choice { Candidate, layouts_on, sheets_on }
-import ./job { Card, Stock }
+import ./codes { Drawing, back_codes, card_code, tell_backs_apart }
+import ./job { Stock }
 import ./plan { Cost, Plan, cost_of }
 import ./planner { Outcome }
-import ./sheet { Side, Turn, row_name }
+import ./sheet { Turn, row_name }
 import ./sorting
 
 // Shows cents always, and smaller fractions only if there are any.
@@ -15,20 +16,7 @@ fn money(cost: Cost) -> Text {
 
 fn indented(lines: Str) -> Text { lines.lines().map(line => "  {line}\n").join("") }
 
-// A grid has no room for names, so cards are #1, #2 and so on, and backs are b1, b2 and so on.
-fn card_code(card: Size) -> Text { "#{card + 1}" }
-
 fn card_label(plan: Plan, card: Size) -> Text { "{card_code(card)} {plan.job.cards[card].name}" }
-
-fn back_codes(cards: [Card]) -> List<Text> {
-  var numbers = Map<Text, Int>(), codes = List<Text>()
-  for card in cards {
-    next = numbers.size + 1
-    codes.push("b{numbers.get_or_insert(card.back, next)}")
-  }
-
-  codes
-}
 
 fn summary(plan: Plan) -> Text {
   var rows: List<List<Text>> = [["Stock", "Layouts", "Sheets", "Needed", "Surplus", "Cost"]]
@@ -100,7 +88,7 @@ table turning_instructions(turn: Turn) -> Str {
   :top_bottom => "Turn the sheet top to bottom. Print each back upside down."
 }
 
-fn drawing(title: Str, side: Side, code: fn(Size) -> Text) -> Text {
+fn grid(title: Str, side: [List<Text>]) -> Text {
   var header: List<Text> = [title]
   for column in 0..side[0].size { header.push("{column + 1}") }
   alignments = List.filled(header.size, Align.right)
@@ -108,10 +96,7 @@ fn drawing(title: Str, side: Side, code: fn(Size) -> Text) -> Text {
   var rows: List<List<Text>> = [header]
   for index, positions in side {
     var row: List<Text> = [row_name(index)]
-    for position in positions {
-      row.push(if position is some(card) { code(card) } else { "-" })
-    }
-
+    row.extend(positions)
     rows.push(row)
   }
 
@@ -119,12 +104,14 @@ fn drawing(title: Str, side: Side, code: fn(Size) -> Text) -> Text {
 }
 
 fn layout_section(plan: Plan, index: Size, backs: [Text]) -> Text {
+  proved require tell_backs_apart(backs, plan.job.cards)
+
   layout = plan.layouts[index]
   stock = plan.job.stocks[layout.stock]
-  (front, back) = plan.sides(index)
+  drawing = Drawing.of(plan, index, backs)
 
   var key: List<List<Text>> = [["Piles", "Card", "Back", "Deck"]]
-  for card, piles in sorting.piles_by_card(front) {
+  for card, piles in sorting.piles_by_card(plan.sides(index).0) {
     shown = plan.job.cards[card]
     deck = plan.job.decks[shown.deck]
     key.push([piles, card_label(plan, card), "{backs[card]} {shown.back}", deck.name])
@@ -135,8 +122,8 @@ fn layout_section(plan: Plan, index: Size, backs: [Text]) -> Text {
       Paper: {stock.paper}. Finish: {stock.finish}.
       {turning_instructions(stock.turn)}
 
-    {drawing("Front", front, card => card_code(card))}
-    {drawing(" Back", back, card => backs[card])}
+    {grid("Front", drawing.front)}
+    {grid(" Back", drawing.back)}
       Cut the stack with its fronts up, into piles of {layout.run.with_commas()}, and label them:
     {indented(format_table(key, []))}
     """

@@ -1,0 +1,102 @@
+// The codes that the printer reads. A grid has no room for names, so cards are #1, #2 and so on,
+// and backs are b1, b2 and so on.
+import ./job { Card }
+import ./plan { Plan }
+import ./sheet { Side }
+
+const blank = "-"
+
+pub fn card_code(card: Size) -> Text { "#{card + 1}" }
+
+pub proof fn card_codes_differ(one: Size, other: Size) {
+  claim (card_code(one) == card_code(other)) == (one == other)
+  claim card_code(one) != blank
+
+  distinct_ints_print_differently(one + 1, other + 1)
+}
+
+fn back_code(number: Int) -> Text { "b{number}" }
+
+proof fn back_codes_differ(one: Int, other: Int) {
+  claim (back_code(one) == back_code(other)) == (one == other)
+
+  distinct_ints_print_differently(one, other)
+}
+
+// Each card has a code for its back, which it shares with just the cards that have the same back.
+pub spec fn tell_backs_apart(codes: [Text], cards: [Card]) -> Bool {
+  codes.size == cards.size
+    and (every code in codes { code != blank })
+    and every one in 0..cards.size, other in 0..cards.size {
+      (codes[one] == codes[other]) == (cards[one].back == cards[other].back)
+    }
+}
+
+// Numbers the backs from 1, in the order that they first appear.
+fn back_numbers(cards: [Card]) -> Map<Text, Int> {
+  claim every card in cards { result.has(card.back) }
+  claim every one, number in result {
+    every other, other_number in result {
+      if number == other_number { one == other }
+    }
+  }
+
+  var numbers = Map<Text, Int>()
+  for done, card in cards {
+    invariant every earlier in cards[..done] { numbers.has(earlier.back) }
+    invariant every _, number in numbers { number <= numbers.size }
+    invariant every one, number in numbers {
+      every other, other_number in numbers {
+        if number == other_number { one == other }
+      }
+    }
+
+    if not numbers.has(card.back) { numbers[card.back] = numbers.size + 1 }
+  }
+
+  numbers
+}
+
+pub fn back_codes(cards: [Card]) -> List<Text> {
+  claim tell_backs_apart(result, cards)
+
+  numbers = back_numbers(cards)
+  prove every one: Int, other: Int { (back_code(one) == back_code(other)) == (one == other) } by {
+    back_codes_differ(one, other)
+  }
+
+  cards.map(card => back_code(numbers[card.back]))
+}
+
+// What's written in each position of a layout's two sides, in rows from the top.
+pub data Drawing { front: List<List<Text>>, back: List<List<Text>> }
+
+pub fn Drawing.of(plan: Plan, index: Size, backs: [Text]) -> Drawing {
+  require index < plan.layouts.size
+  proved require tell_backs_apart(backs, plan.job.cards)
+  spec layout = plan.layouts[index]
+  spec stock = plan.job.stocks[layout.stock]
+  spec grid = stock.grid
+
+  // Behind a card's code is the code of its own back, and behind a blank is a blank.
+  claim every row in 0..grid.rows, column in 0..grid.columns, back_row in 0..grid.rows, back_column in 0..grid.columns {
+    if grid.is_same_paper(stock.turn, row, column, back_row, back_column) {
+      if layout.cards.get(row * grid.columns + column) is some(card) {
+        result.front[row][column] == card_code(card)
+          and result.back[back_row][back_column] == backs[card]
+      } else {
+        result.front[row][column] == blank and result.back[back_row][back_column] == blank
+      }
+    }
+  }
+
+  (front, back) = plan.sides(index)
+  Drawing {
+    front: written(front, card => card_code(card)),
+    back: written(back, card => backs[card]),
+  }
+}
+
+inline fn written(side: Side, code: fn(Size) -> Text) -> List<List<Text>> {
+  side.map(row => row.map(position => if position is some(card) { code(card) } else { blank }))
+}
