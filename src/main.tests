@@ -1,6 +1,7 @@
 // These tests run the real main on a simulated machine.
 import server/scenarios { CommandResult, run_command, start_command }
-import ./audit { Game }
+import ./audit { audit }
+import ./games { DeckList, Design, Game, Sheet, Terms, Tier }
 import ./samples { small_job_file }
 
 const small_plan: Str = embed "../test/small_plan.txt"
@@ -49,11 +50,55 @@ test "a reader that goes away ends the tool with 141" with scenarios {
   })
 }
 
-test "following the printed plan gives every backer the right cards" (game: Game) with scenarios {
-  set_time_limit(120s)
+fn plan_and_audit(game: Game) {
   with_tool(() => {
     run = run_command("--effort 1", input: game.file())
     expect run.exit_code == 0 and run.stderr == ""
-    game.audit(run.stdout)
+    audit(game, run.stdout)
+  })
+}
+
+test "following the printed plan gives every backer the right cards" (game: Game) with scenarios {
+  set_time_limit(120s)
+  plan_and_audit(game)
+}
+
+test "following the plan works for many small games" (game: Game) with scenarios {
+  set_time_limit(120s)
+  plan_and_audit(game.scaled_down())
+}
+
+test "following the plan works on the longest and widest sheets" with scenarios {
+  set_time_limit(120s)
+  wide = Terms {
+    sheet: Sheet { columns: 50, rows: 2 },
+    tumbles: each(false, true),
+    plate_price: 1_2500,
+    sheet_price: 425,
+    minimum: 10,
+    step: none,
+  }
+
+  deck = DeckList {
+    stock: 1,
+    back: :ember,
+    is_spelled_out: false,
+    spares: 7,
+    designs: [
+      Design { copies: 4, stock: none, back: none },
+      Design { copies: 1, stock: none, back: :capital },
+      Design { copies: 3, stock: 0, back: none },
+    ],
+  }
+
+  plan_and_audit(Game {
+    spoilage: 5_27,
+    stocks: [wide, Terms { ..wide, sheet: Sheet { columns: 2, rows: 50 } }],
+    decks: [deck, DeckList { ..deck, stock: 0, back: :lair, spares: none }],
+    tiers: [
+      Tier { backers: 1820, copies: [1, 0, 0, 0] },
+      Tier { backers: 24, copies: [6, 3, 0, 0] },
+    ],
+    has_pledges_first: true,
   })
 }

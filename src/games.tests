@@ -1,0 +1,171 @@
+// Jobs for tests to generate, with what each should come to. It uses none of the program's code.
+
+type Few = Int where 1 <= it <= 4
+type Extent = Int where 1 <= it <= 50
+type Run = Int where 1 <= it <= 500
+type Quantity = Int where 0 <= it <= 20_000
+type StockIndex = Int where 0 <= it <= 1
+
+// Prices are in ten-thousandths, and the spoilage allowance is in hundredths of a percent.
+type PlatePrice = Int where 0 <= it <= 1000_0000
+type SheetPrice = Int where 0 <= it <= 4_0000
+type Spoilage = Int where 0 <= it <= 100_00
+
+// A larger sheet takes too long to search in a test, and is left to test/large.sh.
+pub data Sheet { columns: Extent, rows: Extent } where columns * rows <= 120
+
+pub data Terms {
+  sheet: Sheet,
+  tumbles: Bool,
+  plate_price: PlatePrice,
+  sheet_price: SheetPrice,
+  minimum: Run?,
+  step: Run?,
+}
+
+// Two of these differ only in case, which makes them different backs.
+pub table Art | title: Str {
+  ember       | "ember"
+  capital     | "Ember"
+  lair        | "Lair"
+  frost       | "Frost"
+}
+
+// A card that has no stock or back of its own takes its deck's.
+pub data Design { copies: Few, stock: StockIndex?, back: Art? }
+
+pub data DeckList {
+  stock: StockIndex,
+  back: Art,
+  is_spelled_out: Bool,  // The file gives the stock and back on each card, and not on the deck.
+  spares: Quantity?,
+  designs: Designs,
+}
+
+type Designs = List<Design> where it.size >= 1
+type DeckLists = List<DeckList> where 1 <= it.size <= 4
+type Share = Int where 0 <= it <= 6
+
+// `copies` has how many of each deck a backer gets.
+pub data Tier { backers: Quantity, copies: [Share; 4] }
+
+pub data Game {
+  spoilage: Spoilage,
+  stocks: [Terms; 2],
+  decks: DeckLists,
+  tiers: List<Tier>,
+  has_pledges_first: Bool,
+}
+
+fn one_to_four(number: Int) -> Few { 1 + (number - 1) % 4 }
+
+fn Terms.scaled_down(self) -> Terms {
+  Terms {
+    sheet: Sheet { columns: one_to_four(@sheet.columns), rows: one_to_four(@sheet.rows) },
+    tumbles: @tumbles,
+    plate_price: @plate_price % 101 * 1_0000,
+    sheet_price: @sheet_price % 5 * 1_0000,
+    minimum: one_to_four(@minimum else 1),
+    step: one_to_four(@step else 1),
+  }
+}
+
+// Small sheets are quick to plan, so many can be tried, and small whole numbers make for ties.
+pub fn Game.scaled_down(self) -> Game {
+  Game {
+    ..self,
+    stocks: [@stocks[0].scaled_down(), @stocks[1].scaled_down()],
+    decks: @decks.map(deck => DeckList { ..deck, spares: (deck.spares else 0) % 101 }),
+    tiers: @tiers.map(tier => Tier { ..tier, backers: tier.backers % 101 }),
+  }
+}
+
+fn decimal(units: Int, places: Int) -> Text {
+  one = Int(10).pow(places)
+  var digits = (units % one).zero_pad(places)
+  while digits.ends_with("0") { _ = digits.pop() }
+  "{units / one}.{digits}".trim_suffix(".")
+}
+
+fn Terms.section(self, index: Int) -> Text {
+  var section = """
+    [stock s{index}]
+    paper = paper{index}
+    finish = finish{index}
+    columns = {@sheet.columns}
+    rows = {@sheet.rows}
+    turn = {if @tumbles { "top-bottom" } else { "left-right" }}
+    plate price = {decimal(@plate_price, 4)}
+    sheet price = {decimal(@sheet_price, 4)}\n
+    """
+  if @minimum is some(run) { section.add("minimum run = {run}\n") }
+  if @step is some(run) { section.add("run step = {run}\n") }
+  section
+}
+
+// Each deck's cards are c0, c1 and so on, so the same name stands for several cards.
+fn DeckList.section(self, index: Int) -> Text {
+  var section = "[deck d{index}]\n"
+  if not @is_spelled_out { section.add("stock = S{@stock}\nback = {@back.title}\n") }
+  if @spares is some(count) { section.add("spares = {count}\n") }
+  for number, card in @designs {
+    section.add("{card.copies} x c{number}")
+    if @is_spelled_out or card.stock is not none {
+      section.add(" | stock = s{card.stock else @stock}")
+    }
+
+    if @is_spelled_out or card.back is not none {
+      section.add(" | back = {(card.back else @back).title}")
+    }
+
+    section.add("\n")
+  }
+
+  section
+}
+
+fn Tier.section(self, index: Int, deck_count: Int) -> Text {
+  var rewards = ""
+  for deck, copies in @copies[..deck_count] {
+    if copies > 0 { rewards.add("{copies} x d{deck}\n") }
+  }
+
+  if rewards.is_empty() { "" } else { "[pledge p{index}]\nbackers = {@backers}\n{rewards}" }
+}
+
+pub fn Game.file(self) -> Text {
+  stocks = List.filled_by(2, index => @stocks[index].section(index)).join("")
+  decks = List.filled_by(@decks.size, index => @decks[index].section(index)).join("")
+  tiers = List.filled_by(@tiers.size, index => @tiers[index].section(index, @decks.size)).join("")
+  sections = if @has_pledges_first { tiers + decks + stocks } else { stocks + decks + tiers }
+  "spoilage = {decimal(@spoilage, 2)}%\n{sections}"
+}
+
+pub fn Game.pledged(self, deck: Int) -> Int { @tiers.sum(tier => tier.backers * tier.copies[deck]) }
+
+pub fn Game.spare(self, deck: Int) -> Int {
+  share = @pledged(deck) * @spoilage
+  share / 100_00 + (if share % 100_00 > 0 { 1 } else { 0 }) + (@decks[deck].spares else 0)
+}
+
+// All that the job says about one card.
+pub data Wanted { name: Text, deck: Int, stock: Int, back: Text, copies: Int, needed: Int }
+
+// Lists the cards in the order of the file.
+pub fn Game.cards(self) -> List<Wanted> {
+  var cards = List<Wanted>()
+  for deck, list in @decks {
+    for number, card in list.designs {
+      cards.push(Wanted {
+        name: "c{number}",
+        deck,
+        stock: card.stock else list.stock,
+        back: (card.back else list.back).title,
+        copies: card.copies,
+        needed: card.copies * (@pledged(deck) + @spare(deck)),
+      })
+    }
+  }
+
+  cards
+}
