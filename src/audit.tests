@@ -32,101 +32,180 @@ fn piles_in(words: [Text]) -> List<Text> {
 // A stack of one card, once it's cut.
 data Pile { card: Int, size: Int }
 
-type Audit { game: Game, cards: List<Wanted> }
+// What has come of one stock so far.
+data Tally { layouts: Int = 0, sheets: Int = 0, needed: Int = 0, surplus: Int = 0, cost: Int = 0 }
 
-// Prints and cuts one layout, from its four paragraphs. Returns what it costs.
-fn Audit.print_layout(self, paragraphs: [Str], edit piles: Map<Text, Pile>) -> Int {
+type Audit {
+  game: Game,
+  cards: List<Wanted>,
+  tallies: List<Tally>,
+  piles: Map<Text, Pile> = Map(),  // those that are cut and not yet gathered
+  backs: Map<Text, Text> = Map(),  // the back that each code has stood for
+  gathered: List<Int> = [],
+  decks: List<Int> = [],
+}
+
+// Whether a code and a back have gone with each other, and with no other, on every layout so far.
+fn Audit.pair_up(edit self, code: Str, back: Str) -> Bool {
+  _ = @backs.get_or_insert(code, back)
+  @backs.all((other_code, other_back) => (other_code == code) == (other_back == back))
+}
+
+// Prints and cuts one layout, from its four paragraphs.
+fn Audit.print_layout(edit self, paragraphs: [Str]) {
   heading = words_of(paragraphs[0])[0]
   (layout, run, stock) = (number(heading[1]), number(heading[3]), number(heading[6]))
   terms = @game.stocks[stock]
+  (columns, rows) = (terms.sheet.columns, terms.sheet.rows)
+  expect layout == 1 + @tallies.sum(tally => tally.layouts)
   expect run >= (terms.minimum else 1) and run % (terms.step else 1) == 0
   expect paragraphs[0].contains("Paper: paper{stock}. Finish: finish{stock}.")
   expect paragraphs[0].contains(if terms.tumbles { "top to bottom" } else { "left to right" })
+  expect paragraphs[0].contains("upside down") == terms.tumbles
+  expect paragraphs[0].contains("upright") != terms.tumbles
 
   (front, back) = (words_of(paragraphs[1]), words_of(paragraphs[2]))
-  expect (front + back).all(row => row.size == terms.sheet.columns + 1)
-  expect front.size == terms.sheet.rows + 1 and back.size == terms.sheet.rows + 1
+  expect (front + back).all(row => row.size == columns + 1)
+  expect front.size == rows + 1 and back.size == rows + 1
+  expect front[0][0] == "Front" and back[0][0] == "Back"
 
-  // The key's lines end like "#1 c0 b1 art3 d0".
+  // The key begins "Cut the stack with its fronts up, into piles of 83,", and its lines end like
+  // "#1 c0 b1 Lair d0".
+  key = words_of(paragraphs[3])
+  pile_size = number(key[0][10])
+  expect pile_size == run and paragraphs[3].contains("fronts up")
   var labels = Map<Text, List<Text>>()
-  for line in words_of(paragraphs[3])[2..] {
-    for pile in piles_in(line[..line.size - 5]) { labels[pile] = copy line.last_items(5) }
-  }
-
-  for row in 1..=terms.sheet.rows {
-    for column in 1..=terms.sheet.columns {
-      behind = if terms.tumbles {
-        back[terms.sheet.rows + 1 - row][column]
-      } else {
-        back[row][terms.sheet.columns + 1 - column]
-      }
-
-      place = "{front[row][0]}{column}"
-      if front[row][column] == "-" {
-        expect behind == "-" and not labels.has(place)
-        continue
-      }
-
-      label = labels[place]
-      card = @cards[number(label[0]) - 1]
-      expect label[0] == front[row][column] and label[2] == behind
-      expect label[1] == card.name
-        and label[3] == card.back
-        and label[4] == "d{card.deck}"
-        and card.stock == stock
-      piles["{layout} {place}"] = Pile { card: number(label[0]) - 1, size: run }
+  for line in key[2..] {
+    for place in piles_in(line[..line.size - 5]) {
+      expect not labels.has(place)
+      labels[place] = copy line.last_items(5)
     }
   }
 
-  terms.plate_price + run * terms.sheet_price
+  for row in 1..=rows {
+    for column in 1..=columns {
+      behind = if terms.tumbles {
+        back[rows + 1 - row][column]
+      } else {
+        back[row][columns + 1 - column]
+      }
+
+      expect (front[row][column] == "-") == (behind == "-")
+      if behind == "-" { continue }
+
+      place = front[row][0] + front[0][column]
+      label = labels.swap_remove(place) else panic("a pile has no label")
+      index = number(front[row][column]) - 1
+      card = @cards[index]
+      expect label == [front[row][column], card.name, behind, card.back, "d{card.deck}"]
+      expect card.stock == stock
+      expect @pair_up(behind, card.back)
+      @piles["{layout} {place}"] = Pile { card: index, size: pile_size }
+    }
+  }
+
+  expect labels.is_empty()
+  edit tally = @tallies[stock]
+  tally.layouts += 1
+  tally.sheets += run
+  tally.cost += terms.plate_price + run * terms.sheet_price
 }
 
 // Gathers a card's piles, from a line like "#1 c0 3 330 332 2 layout 1: A1; layout 2: B1".
-// Returns the surplus.
-fn Audit.gather(self, line: [Text], edit piles: Map<Text, Pile>) -> Int {
-  var gathered = 0
+fn Audit.gather(edit self, deck: Int, line: [Text]) {
+  index = number(line[0]) - 1
+  card = @cards[index]
+  expect line[1] == card.name and card.deck == deck
+
+  var sizes = List<Int>()
   for source in line[7..].split_where(word => word == "layout") {
     for place in piles_in(source[1..]) {
-      pile = piles.swap_remove("{number(source[0])} {place}") else panic("there's no such pile")
-      expect pile.card == number(line[0]) - 1
-      gathered += pile.size
+      pile = @piles.swap_remove("{number(source[0])} {place}") else panic("there's no such pile")
+      expect pile.card == index
+      sizes.push(pile.size)
     }
   }
 
-  card = @cards[number(line[0]) - 1]
-  needed = card.needed
-  expect line[1] == card.name and gathered >= needed
-  expect line[2..6].map(word => number(word)) == [card.copies, needed, gathered, gathered - needed]
-  gathered - needed
+  surplus = sizes.sum() - card.needed
+  expect surplus >= 0
+  expect line[2..6].map(word => number(word)) == [card.copies, card.needed, sizes.sum(), surplus]
+
+  // A pile that could all be set aside should have been left blank.
+  expect sizes.all(size => size > surplus)
+
+  @gathered.push(index)
+  @tallies[card.stock].needed += card.needed
+  @tallies[card.stock].surplus += surplus
 }
 
-fn Audit.follow(self, output: Str) {
+// Its first lines are like "DECK d0: make 110 decks of 4 cards" and "100 pledged and 10 spare."
+fn Audit.make_deck(edit self, paragraph: Str) {
+  lines = words_of(paragraph)
+  deck = number(lines[0][1])
+  (pledged, spare) = (@game.pledged(deck), @game.spare(deck))
+  @decks.push(deck)
+  expect paragraph.contains("not printed") == (pledged + spare == 0)
+  if pledged + spare == 0 {
+    expect lines.size == 1
+    return
+  }
+
+  expect number(lines[0][3]) == pledged + spare
+  expect number(lines[0][6]) == @game.decks[deck].designs.sum(card => card.copies)
+  expect lines[1] == [pledged.with_commas(), "pledged", "and", spare.with_commas(), "spare."]
+  for line in lines[4..] { @gather(deck, line) }
+}
+
+// Its rows are like "1 83 100.00 41.50 141.50 chosen".
+fn Audit.check_choice(self, paragraph: Str) {
+  lines = words_of(paragraph)
+  stock = number(lines[0][3])
+  (terms, tally, rows) = (@game.stocks[stock], @tallies[stock], lines[2..])
+  [chosen] = rows.filter(row => row.has("chosen")) else panic("exactly one is chosen")
+  expect number(chosen[0]) == tally.layouts and number(chosen[1]) == tally.sheets
+  for at, row in rows {
+    (layouts, sheets) = (number(row[0]), number(row[1]))
+    (plates, printing) = (layouts * terms.plate_price, sheets * terms.sheet_price)
+    expect row[2..5].map(word => amount(word)) == [plates, printing, plates + printing]
+    expect (plates + printing, layouts) >= (tally.cost, tally.layouts)
+    expect rows[..at].all(above => number(above[0]) < layouts and number(above[1]) > sheets)
+  }
+}
+
+fn check_summary_row(row: [Text], name: Str, tallies: [Tally]) {
+  expect row[0] == name
+  expect number(row[1]) == tallies.sum(tally => tally.layouts)
+  expect number(row[2]) == tallies.sum(tally => tally.sheets)
+  expect number(row[3]) == tallies.sum(tally => tally.needed)
+  expect number(row[4]) == tallies.sum(tally => tally.surplus)
+  expect amount(row[5]) == tallies.sum(tally => tally.cost)
+}
+
+fn Audit.check_summary(self, paragraph: Str) {
+  var rows = copy words_of(paragraph)[2..]
+  for stock, tally in @tallies {
+    if tally.layouts > 0 { check_summary_row(rows.remove(0), "s{stock}", [tally]) }
+  }
+
+  [total] = rows else panic("only the total is left")
+  check_summary_row(total, "Total", @tallies)
+}
+
+pub fn audit(game: Game, output: Str) {
+  var state = Audit { game, cards: game.cards(), tallies: game.stocks.map(_ => Tally {}) }
   paragraphs = output.split_text("\n\n").list()
-  summary = words_of(paragraphs[0])
-  var piles = Map<Text, Pile>(), gathered = List<Int>(), cost = 0, surplus = 0
   for at, paragraph in paragraphs {
-    lines = words_of(paragraph)
-    if paragraph.starts_with("LAYOUT") { cost += @print_layout(paragraphs[at..at + 4], edit piles) }
-    if paragraph.starts_with("DECK") and lines.size > 1 {
-      for line in lines[4..] {
-        surplus += @gather(line, edit piles)
-        gathered.push(number(line[0]) - 1)
-        expect number(lines[0][3]) * number(line[2]) == number(line[3])
-      }
-    }
-
-    if paragraph.starts_with("BEST FOUND") {
-      [chosen] = lines.filter(line => line.has("chosen")) else panic("exactly one is chosen")
-      expect lines[2..].all(line => amount(line[4]) >= amount(chosen[4]))
-      expect summary.any(line => line[0] == lines[0][3] and line[5] == chosen[4])
-    }
+    if paragraph.starts_with("LAYOUT") { state.print_layout(paragraphs[at..at + 4]) }
+    if paragraph.starts_with("DECK") { state.make_deck(paragraph) }
   }
 
-  wanted = List.filled_by(@cards.size, card => card).filter(card => @cards[card].needed > 0)
-  expect piles.is_empty() and gathered.sorted() == wanted
-  total = summary[summary.size - 1]
-  expect number(total[3]) == @cards.sum(card => card.needed)
-  expect number(total[4]) == surplus and amount(total[5]) == cost
-}
+  wanted =
+    List.filled_by(state.cards.size, card => card).filter(card => state.cards[card].needed > 0)
+  expect state.piles.is_empty() and state.gathered.sorted() == wanted
+  expect state.decks == List.filled_by(game.decks.size, deck => deck)
 
-pub fn audit(game: Game, output: Str) { Audit { game, cards: game.cards() }.follow(output) }
+  state.check_summary(paragraphs[0])
+  for paragraph in paragraphs {
+    if paragraph.starts_with("BEST FOUND") { state.check_choice(paragraph) }
+  }
+}
