@@ -1,7 +1,7 @@
 // These tests run the real main on a simulated machine.
 import server/scenarios { CommandResult, run_command, start_command }
 import ./audit { audit }
-import ./games { DeckList, Design, Game, Sheet, Terms, Tier }
+import ./games { Art, DeckList, Design, Game, Sheet, Terms, Tier }
 import ./samples { small_job_file }
 
 const small_plan: Str = embed "../test/small_plan.txt"
@@ -100,5 +100,44 @@ test "following the plan works on the longest and widest sheets" with scenarios 
       Tier { backers: 24, copies: [6, 3, 0, 0] },
     ],
     has_pledges_first: true,
+  })
+}
+
+test "following the plan works for a game of ordinary size" with scenarios {
+  set_time_limit(120s)
+  linen = Terms {
+    sheet: Sheet { columns: 6, rows: 3 },
+    tumbles: false,
+    plate_price: 62_5000,
+    sheet_price: 3825,
+    minimum: 240,
+    step: 25,
+  }
+
+  decks = List.filled_by(4, deck => DeckList {
+    stock: deck / 3,
+    back: Art.all[deck],
+    is_spelled_out: false,
+    spares: 15 * deck,
+    designs: List.filled_by([70, 30, 25, 12][deck], card => Design {
+      copies: 1 + card % 3,
+      stock: if card == 7 { 1 } else { none },
+      back: if card % 10 == 9 { :lair } else { none },
+    }),
+  })
+
+  plan_and_audit(Game {
+    spoilage: 2_50,
+    stocks: [
+      linen,
+      Terms { ..linen, sheet: Sheet { columns: 11, rows: 10 }, tumbles: true, sheet_price: 2_1500 },
+    ],
+    decks,
+    tiers: [
+      Tier { backers: 1820, copies: [1, 0, 0, 1] },
+      Tier { backers: 455, copies: [1, 1, 1, 1] },
+      Tier { backers: 24, copies: [6, 3, 2, 0] },
+    ],
+    has_pledges_first: false,
   })
 }
