@@ -38,10 +38,16 @@ test "tidying merges layouts that are the same" {
   expect Draft(needs_of([11, 9]), twins).tidied(press) == [Pattern { run: 11, cards: [0, 1] }]
 }
 
+test "tidying blanks a position just when all that it makes is surplus" {
+  full = Pattern { run: 10, cards: [0, 1, 1] }
+  expect Draft(needs_of([10, 11]), [full]).tidied(press) == [full]
+  expect Draft(needs_of([10, 10]), [full]).tidied(press) == [Pattern { run: 10, cards: [0, 1] }]
+}
+
 type Run = Int where 2 <= it <= 9
 type ThreeCards = Int where 0 <= it <= 2
 
-test "tidying leaves no card short, and adds no sheet" (
+test "tidying leaves no card short and no position that only makes surplus, and adds no sheet" (
   layouts: List<(Run, ThreeCards, ThreeCards)>,
   counts: [Run; 3],
 ) {
@@ -50,4 +56,8 @@ test "tidying leaves no card short, and adds no sheet" (
   needs = needs_of([counts[0], counts[1], counts[2]])
   tidy = Draft(needs, patterns).tidied(press)
   expect covers(press, needs, tidy) and total_run(tidy) <= total_run(patterns)
+  for need in needs {
+    surplus = tidy.sum(one => one.run * one.cards.count(card => card == need.card)) - need.count
+    expect tidy.all(one => not one.cards.has(need.card) or one.run > surplus)
+  }
 }
