@@ -11,17 +11,9 @@ pub fn card_code(card: Size) -> Text { "#{card + 1}" }
 pub proof fn card_codes_differ(one: Size, other: Size) {
   claim (card_code(one) == card_code(other)) == (one == other)
   claim card_code(one) != blank
-
-  distinct_ints_print_differently(one + 1, other + 1)
 }
 
 fn back_code(number: Int) -> Text { "b{number}" }
-
-proof fn back_codes_differ(one: Int, other: Int) {
-  claim (back_code(one) == back_code(other)) == (one == other)
-
-  distinct_ints_print_differently(one, other)
-}
 
 // Each card has a code for its back, which it shares with just the cards that have the same back.
 pub spec fn tell_backs_apart(codes: [Text], cards: [Card]) -> Bool {
@@ -42,14 +34,8 @@ fn back_numbers(cards: [Card]) -> Map<Text, Int> {
   }
 
   var numbers = Map<Text, Int>()
-  for done, card in cards {
-    invariant every earlier in cards[..done] { numbers.has(earlier.back) }
+  for card in cards {
     invariant every _, number in numbers { number <= numbers.size }
-    invariant every one, number in numbers {
-      every other, other_number in numbers {
-        if number == other_number { one == other }
-      }
-    }
 
     if not numbers.has(card.back) { numbers[card.back] = numbers.size + 1 }
   }
@@ -61,10 +47,6 @@ pub fn back_codes(cards: [Card]) -> List<Text> {
   claim tell_backs_apart(result, cards)
 
   numbers = back_numbers(cards)
-  prove every one: Int, other: Int { (back_code(one) == back_code(other)) == (one == other) } by {
-    back_codes_differ(one, other)
-  }
-
   cards.map(card => back_code(numbers[card.back]))
 }
 

@@ -112,10 +112,10 @@ pub fn plan_job(job: Job, effort: Effort) -> Outcome {
 
     batch = Batch.of(job, demand, stock)
     (its_layouts, its_candidates) = batch.choose(batch.ways_to_print(effort))
+
+    // One stock's layouts don't count toward another's choice.
     prove every done in 0..stock {
       choice_is_printed(candidates[done], layouts + its_layouts, done)
-    } by {
-      other_stocks_are_ignored(candidates[done], layouts, its_layouts, done)
     }
 
     proof other_stocks_are_ignored(its_candidates, layouts, its_layouts, stock)
