@@ -58,11 +58,13 @@ The plan is the cheapest that the search finds, which may not be the cheapest th
 
 ## How sure it is
 
-**Proved**
+**Proved,** from the job as it was read, for every run that finishes
 - The number needed of each card is its copies per deck, times the pledged decks with their spoilage allowance and spares.
+- A job that has been read is refused just when it needs more than a billion of one card, and the refusal names a deck that does.
 - Each card's surplus is exactly what the layouts and runs yield, less what's needed.
-- For either way of turning the sheet, each position on the back belongs to the card that's in front of it.
+- For either way of turning the sheet, the code behind each card is the code of its own back, and a blank has a blank behind it. Two cards share a back's code just when they have the same back, and no two share a code on the front.
 - The total cost is exactly each layout's plates plus its sheets.
+- Of the ways that are shown to print a stock, exactly one is chosen. None is cheaper, and none that costs the same has fewer layouts. The row marked "chosen" has the number of layouts and of sheets that the plan prints on that stock.
 
 **Checked on every run,** before anything is printed. The check is proved to accept just the plans that keep these rules, and the program would stop sooner than print another.
 - Every card is printed in at least the quantity needed.
@@ -70,5 +72,9 @@ The plan is the cheapest that the search finds, which may not be the cheapest th
 - Each layout fits its sheet, and each run meets the printer's minimum and step.
 
 **Only tested**
-- Reading the job file, and writing the plan as text, which includes the backs' labels and the sorting instructions. A test follows the printed plans of generated jobs, turning, cutting and gathering as they say.
-- That the search finds a plan, and a cheap one. It's compared with an exhaustive search on small jobs, and with published optimums.
+- Reading the job file.
+- Writing the plan as text. The proofs stop at the numbers and at the code in each position. They don't cover setting those out in tables, the summary's counts and each stock's cost in it, the words on how to turn the sheet and which way up the backs go, the key that names each code, or the sorting instructions. A test follows printed plans, turning, cutting and gathering as they say, and checks all of these against the job. Its generated jobs have two stocks, up to four decks and sheets of up to 120 cards.
+- That a position which would only make surplus is left blank.
+- That the search finishes with a plan, without a crash. It's tried on the largest counts, prices and sheets.
+- That the plan is a cheap one. It's compared with an exhaustive search on small jobs, and with published optimums. Eight games of 100 to 300 cards have to cost no more than giving each copy of a card its own position, in order of quantity, and no more than 3% above their recorded costs.
+- That the ways which aren't chosen would cover the demand too. They come from the same search, but only the chosen one is checked on every run.
