@@ -57,6 +57,15 @@ test "a slip in an item isn't taken as part of its name or its count" {
     == "line 2: put a | between a name and its settings"
 }
 
+test "a second setting isn't taken as part of a value or a heading" {
+  expect mistake_in("[deck B]\n1 x Diamond | back = Gem, stock = Foil")
+    == "line 2: 'back' runs into another setting, as it has a second ="
+  expect mistake_in("[deck B]\nback = Ember | spares = 50")
+    == "line 2: 'back' runs into another setting, as it has a second ="
+  expect mistake_in("[deck Promo, spares = 50]")
+    == "line 1: a section's settings go below its heading"
+}
+
 test "a setting can't come partway down a list" {
   expect mistake_in("[deck B]\n1 x A\nstock = Foil\n1 x C")
     == "line 3: a section's settings go above its list"
