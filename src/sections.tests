@@ -72,3 +72,33 @@ test "a setting can't come partway down a list" {
 }
 
 test "no text makes the parser panic" (file: Text) { _ = mistake_in(file) }
+
+// What someone might put between two things that they write in a job file.
+table Separator | text: Str {
+  new_line      | "\n"
+  bar           | " | "
+  comma         | ", "
+  semicolon     | ";"
+  space         | " "
+  tab           | "\t"
+}
+
+test "however things are run together, each setting is read or the file is refused" (
+  additions: List<(u8, Separator)>,
+) {
+  var pieces: List<Text> = ["a = 1", "\n[deck B", "]", "\nb = 2", "\n1 x C", " | c = 3"]
+  for number, (place, separator) in additions {
+    pieces[Int(place) % pieces.size].add("{separator.text}key{number} = value")
+  }
+
+  outline = parse(pieces.join("")) catch _ {
+    expect not additions.is_empty()
+    return
+  }
+
+  in_sections = outline.sections.sum(section => {
+    section.settings.size + section.items.sum(item => item.settings.size)
+  })
+
+  expect outline.top.size + in_sections == 3 + additions.size
+}
