@@ -30,7 +30,7 @@ With no file, it reads standard input. It exits with 1 for a mistake in the job,
     backers = 820
     1 x Base
 
-There can be any number of each section, in any order. A line that begins with `#` is a comment.
+There can be any number of each section, in any order. A line that begins with `#` is a comment. No name or value can contain `=`.
 
 | Where | Setting | Meaning |
 |-|-|-|

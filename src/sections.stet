@@ -36,6 +36,10 @@ fn parse_heading(line: Int, text: Str) -> Section {
     fail Mistake { line, message: "a heading needs a kind and a name, as in [deck Base]" }
   }
 
+  if name.has('=') {
+    fail Mistake { line, message: "a section's settings go below its heading" }
+  }
+
   Section { line, kind: kind.lower_ascii(), name }
 }
 
@@ -45,6 +49,12 @@ fn add_setting(edit settings: List<Setting>, line: Int, text: Str) {
   key = unicode.trim(before).lower_ascii()
   value = unicode.trim(after)
   if value.is_empty() { fail Mistake { line, message: "'{key}' has no value" } }
+
+  // Taking `Gem, stock = Foil` as a back would print the card on the wrong stock.
+  if value.has('=') {
+    fail Mistake { line, message: "'{key}' runs into another setting, as it has a second =" }
+  }
+
   if settings.any(setting => setting.key == key) {
     fail Mistake { line, message: "'{key}' is set twice" }
   }
