@@ -38,6 +38,11 @@ test "a file from Windows reads the same" {
   expect parse("\u{feff}a = 1\r\n[deck B]\r\n1 x C\r\n") == parse("a = 1\n[deck B]\n1 x C")
 }
 
+test "a comment can't hide the card on the next line" {
+  expect mistake_in("[deck B]\n# Commons\r6 x Spark\n4 x Cinder")
+    == "line 2: this line has a line break other than LF or CR LF"
+}
+
 test "each mistake is named, with its line" {
   expect mistake_in("[deck Base") == "line 1: a heading has to end with ]"
   expect mistake_in("[deck]") == "line 1: a heading needs a kind and a name, as in [deck Base]"
