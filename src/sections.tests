@@ -107,3 +107,17 @@ test "however things are run together, each setting is read or the file is refus
 
   expect outline.top.size + in_sections == 3 + additions.size
 }
+
+// These are all of the line breaks that Unicode has.
+test "whichever line break follows a line, the next one is read or the file is refused" {
+  lines = ["# a", "a = 1", "# b", "[deck B]", "#", "b = 2", "", "  # c", "1 x C", "2 x D"]
+  split = each(1..lines.size)
+  line_break = each("\n", "\r\n", "\r", "\u{b}", "\u{c}", "\u{85}", "\u{2028}", "\u{2029}")
+  outline = parse(lines[..split].join("\n") + line_break + lines[split..].join("\n")) catch _ {
+    expect not line_break.ends_with("\n")
+    return
+  }
+
+  expect outline.top.size == 1
+  expect outline.sections.map(section => (section.settings.size, section.items.size)) == [(1, 2)]
+}
