@@ -19,6 +19,7 @@
 - Two stocks never share a sheet, even if their paper and finish read the same, since their cards may differ in size.
 - The names of stocks, decks, cards and pledges are compared without regard to case. Backs are the same only if they're spelled exactly alike.
 - A name that's listed twice, an unknown setting and a setting below a section's list are mistakes, and no plan is printed.
+- Lines end with LF or CR LF. Any other line break within a line is a mistake, even in a comment.
 - A position that would only make surplus is left blank, and blanks don't count as surplus.
 - Of two plans that cost the same, the one with fewer layouts is chosen.
 - A deck with no backers and no spares isn't printed, and the plan says so.

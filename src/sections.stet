@@ -80,12 +80,20 @@ fn parse_item(line: Int, text: Str) -> Item {
   Item { line, count, name, settings }
 }
 
+fn is_line_break(c: Char) -> Bool { c is '\n'..='\r' | '\u{85}' | '\u{2028}' | '\u{2029}' }
+
 pub fn parse(file: Str) -> Outline {
   var top = List<Setting>(), sections = List<Section>()
   for index, raw in file.trim_prefix("\u{feff}").lines() {
     line = index + 1
     spaced = raw.replace("\t", " ")
     text = unicode.trim(spaced)
+
+    // An editor may show two lines here, and a comment on the first would hide the second.
+    if text.char_list().any(is_line_break) {
+      fail Mistake { line, message: "this line has a line break other than LF or CR LF" }
+    }
+
     if text.is_empty() or text.starts_with("#") { continue }
     if text.char_list().any(c => c.is_unsafe_to_print()) {
       fail Mistake { line, message: "there's a control character on this line" }
