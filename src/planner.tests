@@ -40,6 +40,22 @@ test "another layout is used only if the sheets that it saves are worth more tha
   expect cheaper.cost() == 3 * 4_4900 + (74 + 9) * 5000
 }
 
+test "decks that each fill a sheet cost no more than a layout for each deck" {
+  set_time_limit(120s)
+  wanted = [9_800, 11_500, 8_700, 11_100]
+  job = Job {
+    spoilage: 0,
+    stocks: [Stock { ..linen(), grid: Grid { columns: 9, rows: 6 }, sheet_price: 2 }],
+    decks: wanted.map(spares => Deck { name: "{spares}", spares }),
+    cards: List.filled_by(4 * 18, card => {
+      Card { name: "{card}", back: "Ember", deck: card / 18, copies: 4 - card % 3, stock: 0 }
+    }),
+    pledges: [],
+  }
+
+  expect plan_job(job, 1).plan.cost() <= 4 * 100_0000 + wanted.sum() * 2_0000
+}
+
 // The claims say that such a job isn't refused, but an overflow in the search would be a panic.
 // test/large.sh tries the same on the largest sheet.
 test "a job with the largest counts and prices is planned" {
