@@ -204,6 +204,8 @@ pub fn audit(game: Game, output: Str) {
   expect state.piles.is_empty() and state.gathered.sorted() == wanted
   expect state.decks == List.filled_by(game.decks.size, deck => deck)
 
+  for stock, tally in state.tallies { expect tally.cost <= game.plain_cost(stock) }
+
   state.check_summary(paragraphs[0])
   for paragraph in paragraphs {
     if paragraph.starts_with("BEST FOUND") { state.check_choice(paragraph) }

@@ -1,4 +1,5 @@
 // Jobs for tests to generate, with what each should come to. It uses none of the program's code.
+import random
 
 type Few = Int where 1 <= it <= 4
 type Extent = Int where 1 <= it <= 50
@@ -78,6 +79,33 @@ pub fn Game.scaled_down(self) -> Game {
     decks: @decks.map(deck => DeckList { ..deck, spares: (deck.spares else 0) % 101 }),
     tiers: @tiers.map(tier => Tier { ..tier, backers: tier.backers % 101 }),
   }
+}
+
+// Draws four decks that each fill a sheet, at ordinary prices. The plain plan is then hard to beat.
+pub fn Game.of_full_sheets(seed: u64) -> Game {
+  var rng = random.new(seed)
+  terms = Terms {
+    sheet: Sheet { columns: rng.between(9, 11), rows: rng.between(5, 8) },
+    tumbles: rng.chance(0.5),
+    plate_price: rng.between(40_0000, 400_0000),
+    sheet_price: rng.between(5000, 3_0000),
+    minimum: rng.between(1, 500),
+    step: rng.between(1, 10),
+  }
+
+  decks = List.filled_by(4, _ => {
+    var designs = List<Design>(), free = terms.sheet.columns * terms.sheet.rows
+    while free > 0 {
+      copies = min(rng.between(1, 4), free)
+      designs.push(Design { copies, stock: none, back: none })
+      free -= copies
+    }
+
+    spares = rng.between(500, 20_000)
+    DeckList { stock: 0, back: :ember, is_spelled_out: false, spares, designs }
+  })
+
+  Game { spoilage: 0, stocks: [terms, terms], decks, tiers: [], has_pledges_first: false }
 }
 
 fn decimal(units: Int, places: Int) -> Text {
@@ -168,4 +196,24 @@ pub fn Game.cards(self) -> List<Wanted> {
   }
 
   cards
+}
+
+// What a stock costs without the program: each copy gets its own position, in order of quantity.
+pub fn Game.plain_cost(self, stock: Int) -> Int {
+  var quantities = List<Int>()
+  for card in @cards() {
+    if card.stock == stock and card.needed > 0 {
+      quantities.grow_by(card.copies, card.needed / card.copies)
+    }
+  }
+
+  terms = @stocks[stock]
+  var cost = 0
+  for position, quantity in quantities.sorted().reversed() {
+    if position % (terms.sheet.columns * terms.sheet.rows) != 0 { continue }
+    run = max(quantity, terms.minimum else 1).round_up(terms.step else 1)
+    cost += terms.plate_price + run * terms.sheet_price
+  }
+
+  cost
 }

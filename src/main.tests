@@ -68,6 +68,11 @@ test "following the plan works for many small games" (game: Game) with scenarios
   plan_and_audit(game.scaled_down())
 }
 
+test "following the plan works for decks that fill their sheets" (seed: u64) with scenarios {
+  set_time_limit(120s)
+  plan_and_audit(Game.of_full_sheets(seed))
+}
+
 test "following the plan works on the longest and widest sheets" with scenarios {
   set_time_limit(120s)
   wide = Terms {
