@@ -22,6 +22,7 @@
 - Lines end with LF or CR LF. Any other line break within a line is a mistake, even in a comment.
 - A position that would only make surplus is left blank, and blanks don't count as surplus.
 - Of two plans that cost the same, the one with fewer layouts is chosen.
+- The plain plan isn't tried for a stock whose counts in the deck lists add up to more than 1,000,000.
 - A deck with no backers and no spares isn't printed, and the plan says so.
 - When a sheet is turned top to bottom, its backs are printed upside down, so that a cut card is upright on both sides when it's turned like a page.
 - Prices have up to four decimal places and no currency, and costs are never rounded. The spoilage allowance has up to two places, and is at most 100%.

@@ -5,6 +5,7 @@ import ./choice {
   sheets_on,
 }
 import ./demand { Demand, is_within_limits }
+import ./draft { Draft }
 import ./job { Job, Stock }
 import ./pattern { Need, Pattern, Press, total_run }
 import ./plan { Cost, Layout, Plan, cost_of }
@@ -19,6 +20,9 @@ const steps_per_effort = 40_000
 // of cores, so that a job gets the same plan on every machine.
 const seeds = [0, 1, 2, 3]
 
+// The plain way takes memory for each copy of a card, and one line can ask for a billion.
+const most_plain_copies = 1_000_000
+
 // `candidates` has a list for each of the job's stocks, with the fewest layouts first.
 pub type Outcome { pub readonly plan: Plan, pub readonly candidates: List<List<Candidate>> }
   claim @candidates.size == @plan.job.stocks.size and every stock in 0..@candidates.size {
@@ -26,8 +30,15 @@ pub type Outcome { pub readonly plan: Plan, pub readonly candidates: List<List<C
       and choice_is_printed(@candidates[stock], @plan.layouts, stock)
   }
 
-// The cards to print on one stock. Each Need's card is an index into `cards`.
-type Batch { stock: Size, terms: Stock, press: Press, cards: List<Size>, needs: List<Need> }
+// The cards to print on one stock. Each Need's card is an index into `cards` and `copies`.
+type Batch {
+  stock: Size,
+  terms: Stock,
+  press: Press,
+  cards: List<Size>,
+  copies: List<Int>,
+  needs: List<Need>,
+}
 
 fn Batch.of(job: Job, demand: Demand, stock: Size) -> Batch {
   terms = job.stocks[stock]
@@ -40,7 +51,8 @@ fn Batch.of(job: Job, demand: Demand, stock: Size) -> Batch {
 
   minimum_run = terms.minimum_run.ceil_div(terms.run_step)
   press = Press { positions: terms.grid.positions(), minimum_run }
-  Batch { stock, terms, press, cards, needs }
+  copies = cards.map(card => Int(job.cards[card].copies))
+  Batch { stock, terms, press, cards, copies, needs }
 }
 
 // The cards go in the order of the deck lists, so that the piles of one deck lie together.
@@ -61,19 +73,33 @@ fn Batch.cost(self, layout_count: Int, steps: Int) -> Cost {
   cost_of(@terms, layout_count, steps * @terms.run_step)
 }
 
+// Gives each copy of a card its own position, in order of quantity, as a creator would by hand.
+// That wastes nothing when decks fill their sheets, and the search can miss it.
+fn Batch.plain_way(self) -> List<Pattern>? {
+  if @copies.sum() > most_plain_copies { return none }
+
+  var shares = List<Need>()
+  for card, copies in @copies {
+    shares.grow_by(copies, Need { card, count: @needs[card].count.ceil_div(copies) })
+  }
+
+  Draft(@needs, @press.fewest_layouts(shares)).tidied(@press)
+}
+
 // Returns the best that was found for each number of layouts, with the fewest first. A way with
 // more layouts is left out unless it saves sheets.
 fn Batch.ways_to_print(self, effort: Effort) -> List<List<Pattern>> {
   if @needs.is_empty() { return [] }
 
-  found = parallel.map(seeds, seed => {
+  searches = parallel.map(seeds, seed => {
     search(@press, @needs, effort * steps_per_effort, seed, (count, steps) => @cost(count, steps))
   })
 
+  var found = searches.flat_map(each_search => each_search)
+  if @plain_way() is some(way) { found.push(way) }
+
   var ways = List<List<Pattern>>()
-  for way in found
-      .flat_map(each_search => each_search)
-      .sorted_by(way => (way.size, total_run(way))) {
+  for way in found.sorted_by(way => (way.size, total_run(way))) {
     if ways.all(earlier => total_run(way) < total_run(earlier)) { ways.push(way) }
   }
 

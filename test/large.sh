@@ -47,6 +47,10 @@ job 100 100 1 0 0.0001 240000000 | "$PROGRAM" > plan
 expect_cards 10000
 expect_surplus_within 0
 
+# The most copies for which the plain plan is worked out, each on a layout of its own.
+job 1 1 1 100 0.5 1000 | sed 's/^. x C1$/1000000 x C1/' | "$PROGRAM" > plan
+grep -qE '^  Total +1 +129,000,000 +129,000,000 +0 ' plan
+
 # A card that's needed a billion times beside one that's needed once, on the most extreme terms.
 for terms in 'run step = 1' 'run step = 999999999' 'minimum run = 1000000000'; do
   "$PROGRAM" --effort 1 > plan <<JOB
