@@ -39,6 +39,10 @@ expect_surplus_within 2
 job 1000 100 10 150 0.5 30000 | "$PROGRAM" --effort 1 > plan
 expect_cards 100000
 
+# This takes a few seconds, or minutes if each deck goes through all of the pledges or cards.
+job 200000 1 10 150 0.5 30000 | timeout 120 "$PROGRAM" --effort 1 > plan
+expect_cards 200000
+
 # The largest sheet, prices and quantities, and then the smallest sheet with free plates.
 job 100 100 50 1000000000 1000000000 240000000 | "$PROGRAM" > plan
 expect_cards 10000
