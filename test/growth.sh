@@ -1,0 +1,52 @@
+#!/bin/sh
+# Checks that the time grows in step with the job, whatever it is that the job has more of.
+set -eu
+
+# Takes the numbers of stocks, decks, cards in each deck, pledges and unknown settings.
+job() {
+  awk -v stocks="$1" -v decks="$2" -v cards="$3" -v pledges="$4" -v settings="$5" 'BEGIN {
+    print "spoilage = 0%"
+    for (setting = 0; setting < settings; setting++) print "key" setting " = 1"
+    for (stock = 0; stock < stocks; stock++) {
+      print "[stock S" stock "]\npaper = p\nfinish = f\nturn = left-right"
+      print "columns = 2\nrows = 1\nplate price = 100\nsheet price = 1"
+    }
+    for (deck = 0; deck < decks; deck++) {
+      print "[deck D" deck "]\nstock = S0\nspares = 1"
+      for (card = 0; card < cards; card++) print "1 x C" card " | back = B" deck "-" card
+    }
+    for (pledge = 0; pledge < pledges; pledge++) {
+      print "[pledge P" pledge "]\nbackers = 1\n1 x D" pledge % decks
+    }
+  }'
+}
+
+# Prints the processor seconds that the job on standard input takes, which a busy machine hardly
+# changes. It takes the exit code to expect.
+seconds() (
+  code=0
+  "$PROGRAM" --effort 1 > plan 2> err || code=$?
+  [ "$code" = "$1" ] || { echo "exited with $code, not $1" >&2; exit 1; }
+  times > used
+  awk -F '[ms ]+' 'NR == 2 { print 60 * ($1 + $3) + $2 + $4 }' used
+)
+
+# Each N is 10,000, and then 16 times that. The time may grow three times as much as the job, with
+# two seconds to spare, where work for every pair of things would grow 256 times.
+failed=0
+while read -r code counts; do
+  small=$(job $(echo "$counts" | sed s/N/10000/g) | seconds "$code")
+  large=$(job $(echo "$counts" | sed s/N/160000/g) | seconds "$code")
+  if awk "BEGIN { exit !($large > 48 * $small + 2) }"; then
+    echo "job $counts: the time grew from $small s to $large s" >&2
+    failed=1
+  fi
+done <<JOBS
+0  1 1 N 1 0
+0  1 N 1 1 0
+0  1 1 N N 0
+0  1 N 1 N 0
+0  N 1 N 1 0
+1  1 1 1 1 N
+JOBS
+exit "$failed"
