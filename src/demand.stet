@@ -51,23 +51,28 @@ pub spec fn is_within_limits(job: Job) -> Bool {
   every deck in 0..job.decks.size { deck_is_within_limits(job, deck) }
 }
 
-fn count_pledged(pledges: [Pledge], deck: Size) -> i128 {
-  claim result == decks_pledged(pledges, deck)
+fn count_pledged(pledges: [Pledge], deck_count: Size) -> List<i128> {
+  claim result.size == deck_count
+  claim every deck in 0..deck_count { result[deck] == decks_pledged(pledges, deck) }
 
-  var total: i128 = 0
-  for pledge in pledges {
-    var each_backer: i128 = 0
+  var totals = List.filled(deck_count, i128(0))
+  for at, pledge in pledges {
     for done, reward in pledge.rewards {
-      invariant each_backer
-        == pledge.rewards[..done].sum(other => if other.deck == deck { other.copies } else { 0 })
+      invariant every deck in 0..deck_count {
+        totals[deck]
+          == decks_pledged(pledges[..at], deck)
+            + pledge.backers * pledge.rewards[..done].sum(other => if other.deck == deck {
+              other.copies
+            } else {
+              0
+            })
+      }
 
-      if reward.deck == deck { each_backer += reward.copies }
+      totals[reward.deck] += pledge.backers * reward.copies
     }
-
-    total += pledge.backers * each_backer
   }
 
-  total
+  totals
 }
 
 // The allowance is in whole decks, since a spare card is little use without the rest of its deck.
@@ -79,15 +84,16 @@ fn allowance(pledged: Count, spoilage: Percent) -> Int {
 }
 
 // Returns none if the numbers are too large.
-fn order_of(job: Job, deck: Size) -> Order? {
+fn order_of(job: Job, deck: Size, total_pledged: i128) -> Order? {
   require deck < job.decks.size
+  proved require total_pledged == decks_pledged(job.pledges, deck)
   claim (result is none) == (decks_required(job, deck) > max_count)
   claim if result is some(order) {
     order.pledged == decks_pledged(job.pledges, deck)
       and order.pledged + order.spare == decks_required(job, deck)
   }
 
-  pledged = try Count.of(count_pledged(job.pledges, deck))
+  pledged = try Count.of(total_pledged)
   spare = try Count.of(allowance(pledged, job.spoilage) + job.decks[deck].spares)
   if pledged + spare > max_count { return none }
   Order { pledged, spare }
@@ -114,9 +120,10 @@ pub fn Demand.of(job: Job) -> Demand {
     }
   }
 
+  pledged = count_pledged(job.pledges, job.decks.size)
   var orders = List<Order>(), needed = List<Count>()
   for index, deck in job.decks {
-    orders.push(order_of(job, index) else fail TooMany { deck: deck.name })
+    orders.push(order_of(job, index, pledged[index]) else fail TooMany { deck: deck.name })
   }
 
   for card in job.cards {

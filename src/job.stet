@@ -41,4 +41,22 @@ pub data Job {
   decks: List<Deck>,
   cards: List<Card>,
   pledges: List<Pledge>,
-} where every card in cards { card.deck < decks.size and card.stock < stocks.size }
+}
+  where every card in cards { card.deck < decks.size and card.stock < stocks.size },
+    every pledge in pledges {
+      every reward in pledge.rewards { reward.deck < decks.size }
+    }
+
+// For each deck, lists the indexes of its cards.
+pub fn Job.cards_by_deck(self) -> List<List<Size>> {
+  var groups = List.filled(@decks.size, List<Size>())
+  for index, card in @cards { groups[card.deck].push(index) }
+  groups
+}
+
+// For each stock, lists the indexes of its cards.
+pub fn Job.cards_by_stock(self) -> List<List<Size>> {
+  var groups = List.filled(@stocks.size, List<Size>())
+  for index, card in @cards { groups[card.stock].push(index) }
+  groups
+}

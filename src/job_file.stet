@@ -4,15 +4,15 @@ import ./job {
   Card, Count, Deck, Hundredths, Job, Money, Percent, Pledge, PositiveCount, Price, Reward, Stock,
   max_count,
 }
-import ./sections { Item, Mistake, Section, Setting }
+import ./sections { Item, Mistake, Section, Setting, Settings }
 import ./sheet { Extent, Grid, Turn, max_extent }
 
 // The settings of one section or item. `owner` is what a message calls it.
-type Form { line: Int, owner: Text, settings: [Setting] }
+type Form { line: Int, owner: Text, settings: read Settings }
 
 // Refuses any other key, since a misspelled one would otherwise be ignored.
-fn Form.new(line: Int, take owner: Text, settings: [Setting], keys: [Str]) -> Form {
-  for setting in settings {
+fn Form.new(line: Int, take owner: Text, settings: Settings, keys: [Str]) -> Form {
+  for _, setting in settings {
     if not keys.has(setting.key) {
       fail Mistake {
         line: setting.line,
@@ -28,9 +28,7 @@ fn Form.of(section: Section, keys: [Str]) -> Form {
   Form(section.line, "the {section.kind} {section.name}", section.settings, keys)
 }
 
-fn Form.optional(self, key: Str) -> Setting? {
-  @settings.first_where(setting => setting.key == key)
-}
+fn Form.optional(self, key: Str) -> Setting? { @settings.get(key) }
 
 fn Form.required(self, key: Str) -> Setting {
   @optional(key) else fail Mistake { line: @line, message: "{@owner} needs a setting for '{key}'" }

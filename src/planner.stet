@@ -40,11 +40,12 @@ type Batch {
   needs: List<Need>,
 }
 
-fn Batch.of(job: Job, demand: Demand, stock: Size) -> Batch {
+// `listed` has all of the stock's cards, including those that nobody needs.
+fn Batch.of(job: Job, demand: Demand, stock: Size, listed: [Size]) -> Batch {
   terms = job.stocks[stock]
   var cards = List<Size>(), needs = List<Need>()
-  for index, card in job.cards {
-    if card.stock != stock or demand.needed[index] == 0 { continue }
+  for index in listed {
+    if demand.needed[index] == 0 { continue }
     needs.push(Need { card: cards.size, count: demand.needed[index].ceil_div(terms.run_step) })
     cards.push(index)
   }
@@ -129,6 +130,7 @@ pub fn plan_job(job: Job, effort: Effort) -> Outcome {
   claim if succeeds { result.plan.job == job }
 
   demand = Demand.of(job)
+  cards_by_stock = job.cards_by_stock()
   var layouts = List<Layout>(), candidates = List<List<Candidate>>()
   for stock in 0..job.stocks.size {
     invariant candidates.size == stock
@@ -136,7 +138,7 @@ pub fn plan_job(job: Job, effort: Effort) -> Outcome {
     invariant every done in 0..stock { is_best_choice(job.stocks[done], candidates[done]) }
     invariant every done in 0..stock { choice_is_printed(candidates[done], layouts, done) }
 
-    batch = Batch.of(job, demand, stock)
+    batch = Batch.of(job, demand, stock, cards_by_stock[stock])
     (its_layouts, its_candidates) = batch.choose(batch.ways_to_print(effort))
 
     // One stock's layouts don't count toward another's choice.

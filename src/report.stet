@@ -21,17 +21,12 @@ fn card_label(plan: Plan, card: Size) -> Text { "{card_code(card)} {plan.job.car
 fn summary(plan: Plan) -> Text {
   var rows: List<List<Text>> = [["Stock", "Layouts", "Sheets", "Needed", "Surplus", "Cost"]]
   var totals = [0; 4]
-  for index, stock in plan.job.stocks {
-    runs = plan.layouts.filter(layout => layout.stock == index).map(layout => layout.run)
-    if runs.is_empty() { continue }
-
-    var needed = 0, surplus = 0
-    for card in 0..plan.job.cards.size {
-      if plan.job.cards[card].stock != index { continue }
-      needed += plan.demand.needed[card]
-      surplus += plan.surplus(card)
-    }
-
+  cards_by_stock = plan.job.cards_by_stock()
+  for index, layouts in plan.layouts.group_by(layout => layout.stock) {
+    stock = plan.job.stocks[index]
+    runs = layouts.map(layout => layout.run)
+    needed = cards_by_stock[index].sum(card => plan.demand.needed[card])
+    surplus = cards_by_stock[index].sum(card => plan.surplus(card))
     counts = [runs.size, runs.sum(), needed, surplus]
     for column, count in counts { totals[column] += count }
     rows.push(summary_row(stock.name, counts, cost_of(stock, runs.size, runs.sum())))
@@ -129,8 +124,8 @@ fn layout_section(plan: Plan, index: Size, backs: [Text]) -> Text {
     """
 }
 
-// `sources` says where each of the job's cards is.
-fn deck_section(plan: Plan, deck: Size, sources: [List<Text>]) -> Text {
+// `cards` are the deck's, and `sources` says where each of the job's cards is.
+fn deck_section(plan: Plan, deck: Size, cards: [Size], sources: [List<Text>]) -> Text {
   name = plan.job.decks[deck].name
   order = plan.demand.orders[deck]
   wanted = order.pledged + order.spare
@@ -140,8 +135,8 @@ fn deck_section(plan: Plan, deck: Size, sources: [List<Text>]) -> Text {
 
   var rows: List<List<Text>> = [["Card", "Per deck", "Needed", "Printed", "Surplus", "Piles"]]
   var deck_size = 0
-  for index, card in plan.job.cards {
-    if card.deck != deck { continue }
+  for index in cards {
+    card = plan.job.cards[index]
     deck_size += card.copies
     rows.push([
       card_label(plan, index),
@@ -172,6 +167,9 @@ pub fn write(outcome: Outcome) -> Text {
   for index in 0..plan.layouts.size { parts.push(layout_section(plan, index, backs)) }
 
   sources = sorting.sources(plan)
-  for deck in 0..plan.job.decks.size { parts.push(deck_section(plan, deck, sources)) }
+  for deck, cards in plan.job.cards_by_deck() {
+    parts.push(deck_section(plan, deck, cards, sources))
+  }
+
   parts.join("\n")
 }

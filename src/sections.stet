@@ -9,19 +9,22 @@ Mistake is Shown {
 
 pub data Setting { line: Int, key: Text, value: Text }
 
+// Each setting is under its own key.
+pub type Settings = Map<Text, Setting>
+
 // A line such as `4 x Goblin | back = Cave`.
-pub data Item { line: Int, count: Text, name: Text, settings: List<Setting> }
+pub data Item { line: Int, count: Text, name: Text, settings: Settings }
 
 pub data Section {
   line: Int,
   kind: Text,
   name: Text,
-  settings: List<Setting> = [],
+  settings: Settings = Map(),
   items: List<Item> = [],
 }
 
 // `top` has the settings that come before the first heading.
-pub data Outline { top: List<Setting>, sections: List<Section> }
+pub data Outline { top: Settings, sections: List<Section> }
 
 fn first_word(text: Str) -> (Str, Str) {
   (word, rest) = text.cut(' ')
@@ -43,7 +46,7 @@ fn parse_heading(line: Int, text: Str) -> Section {
   Section { line, kind: kind.lower_ascii(), name }
 }
 
-fn add_setting(edit settings: List<Setting>, line: Int, text: Str) {
+fn add_setting(edit settings: Settings, line: Int, text: Str) {
   (before, some(after)) = text.cut('=')
     else fail Mistake { line, message: "expected a setting, as in 'back = Ember'" }
   key = unicode.trim(before).lower_ascii()
@@ -55,11 +58,8 @@ fn add_setting(edit settings: List<Setting>, line: Int, text: Str) {
     fail Mistake { line, message: "'{key}' runs into another setting, as it has a second =" }
   }
 
-  if settings.any(setting => setting.key == key) {
-    fail Mistake { line, message: "'{key}' is set twice" }
-  }
-
-  settings.push(Setting { line, key, value })
+  if settings.has(key) { fail Mistake { line, message: "'{key}' is set twice" } }
+  settings[key] = Setting { line, key, value }
 }
 
 fn parse_item(line: Int, text: Str) -> Item {
@@ -75,7 +75,7 @@ fn parse_item(line: Int, text: Str) -> Item {
     fail Mistake { line, message: "put a | between a name and its settings" }
   }
 
-  var settings = List<Setting>()
+  var settings = Settings()
   for part in parts[1..] { add_setting(edit settings, line, part) }
   Item { line, count, name, settings }
 }
@@ -83,7 +83,7 @@ fn parse_item(line: Int, text: Str) -> Item {
 fn is_line_break(c: Char) -> Bool { c is '\n'..='\r' | '\u{85}' | '\u{2028}' | '\u{2029}' }
 
 pub fn parse(file: Str) -> Outline {
-  var top = List<Setting>(), sections = List<Section>()
+  var top = Settings(), sections = List<Section>()
   for index, raw in file.trim_prefix("\u{feff}").lines() {
     line = index + 1
     spaced = raw.replace("\t", " ")

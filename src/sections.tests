@@ -3,6 +3,8 @@ fn mistake_in(file: Str) -> Text {
   "no mistake"
 }
 
+fn by_key(settings: [Setting]) -> Settings { Map.of(settings, setting => (setting.key, setting)) }
+
 test "headings, settings and items are read with their line numbers" {
   file = """
     spoilage = 3%
@@ -13,20 +15,20 @@ test "headings, settings and items are read with their line numbers" {
     4 x Goblin #2
     1\t×\tDragon | back = Lair | stock = Foil
     """
-  dragon_settings: List<Setting> = [
+  dragon_settings = by_key([
     Setting { line: 7, key: "back", value: "Lair" },
     Setting { line: 7, key: "stock", value: "Foil" },
-  ]
+  ])
   expect parse(file) == Outline {
-    top: [Setting { line: 1, key: "spoilage", value: "3%" }],
+    top: by_key([Setting { line: 1, key: "spoilage", value: "3%" }]),
     sections: [
       Section {
         line: 4,
         kind: "deck",
         name: "Base game",
-        settings: [Setting { line: 5, key: "back", value: "Ember" }],
+        settings: by_key([Setting { line: 5, key: "back", value: "Ember" }]),
         items: [
-          Item { line: 6, count: "4", name: "Goblin #2", settings: [] },
+          Item { line: 6, count: "4", name: "Goblin #2", settings: Map() },
           Item { line: 7, count: "1", name: "Dragon", settings: dragon_settings },
         ],
       },
