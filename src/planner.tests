@@ -1,4 +1,7 @@
+import ./games { Game }
 import ./job { Card, Deck, Price }
+import ./job_file
+import ./models { covers }
 import ./samples { linen, small_job }
 import ./sheet { Grid }
 
@@ -54,6 +57,17 @@ test "decks that each fill a sheet cost no more than a layout for each deck" {
   }
 
   expect plan_job(job, 1).plan.cost() <= 4 * 100_0000 + wanted.sum() * 2_0000
+}
+
+// A run checks only the way that's chosen, but the creator is shown the price of each.
+test "every way that's compared could be printed, and leaves no card short" (game: Game) {
+  set_time_limit(120s)
+  job = job_file.parse(game.scaled_down().file())
+  for stock, cards in job.cards_by_stock() {
+    batch = Batch.of(job, Demand.of(job), stock, cards)
+    expect batch.ways_to_print(1).all(way => covers(batch.press, batch.needs, way))
+    expect batch.plain_way() is some(plain) and covers(batch.press, batch.needs, plain)
+  }
 }
 
 // The claims say that such a job isn't refused, but an overflow in the search would be a panic.
