@@ -62,7 +62,7 @@ The plan is the cheapest that the search finds, which may not be the cheapest th
 - The number needed of each card is its copies per deck, times the pledged decks with their spoilage allowance and spares.
 - A job that has been read is refused just when it needs more than a billion of one card, and the refusal names a deck that does.
 - Each card's surplus is exactly what the layouts and runs yield, less what's needed.
-- For either way of turning the sheet, the code behind each card is the code of its own back, and a blank has a blank behind it. Two cards share a back's code just when they have the same back, and no two share a code on the front.
+- Both sides of a layout have just the sheet's rows and columns. For either way of turning the sheet, the code behind each card is the code of its own back, and a blank has a blank behind it. Two cards share a back's code just when they have the same back, and no two share a code on the front.
 - The total cost is exactly each layout's plates plus its sheets.
 - Of the ways that are shown to print a stock, exactly one is chosen. None is cheaper, and none that costs the same has fewer layouts. The row marked "chosen" has the number of layouts and of sheets that the plan prints on that stock.
 

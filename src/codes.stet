@@ -60,6 +60,10 @@ pub fn Drawing.of(plan: Plan, index: Size, backs: [Text]) -> Drawing {
   spec stock = plan.job.stocks[layout.stock]
   spec grid = stock.grid
 
+  // The printer centers each side, so an extra row or column on one would shift every back.
+  claim result.front.size == grid.rows and every row in result.front { row.size == grid.columns }
+  claim result.back.size == grid.rows and every row in result.back { row.size == grid.columns }
+
   // Behind a card's code is the code of its own back, and behind a blank is a blank.
   claim every row in 0..grid.rows, column in 0..grid.columns, back_row in 0..grid.rows, back_column in 0..grid.columns {
     if grid.is_same_paper(stock.turn, row, column, back_row, back_column) {
