@@ -50,11 +50,11 @@ There can be any number of each section, in any order. A line that begins with `
 ## The plan
 
 - **Summary:** the layouts, sheets, surplus and cost for each stock.
-- **Best found:** what it would cost with fewer layouts, or with more where they save sheets.
+- **Best found:** the cost of other ways that were found, with fewer layouts, or with more where they save sheets. There isn't always one of each.
 - **Each layout:** its run length, its front and its back, and how to label the piles once it's cut. Each side is drawn as you'd see it when facing that side, and `-` is a blank. The printer has to center the grid on the sheet, and turn the sheet as the plan says.
 - **Each deck:** which piles hold each card, how many are needed, and how many are surplus.
 
-The plan is the cheapest that the search finds, which may not be the cheapest there is. It costs no more than the plain plan, which gives each copy of a card its own position, in order of quantity. On four cores, a stock with 200 cards takes about a second, and one with 100,000 takes about five. `--effort 100` searches ten times as long as the default, which may save another percent or two on a large game. The same job and effort always give the same plan.
+The plan is the cheapest that the search finds, which may not be the cheapest there is. Unless a stock lists over a million copies, it costs no more than the plain plan, which gives each copy of a card its own position, in order of quantity. On four cores, a stock with 200 cards takes about a second, and one with 100,000 takes about five. `--effort 100` searches ten times as long as the default, which may save another percent or two on a large game. The same job and effort always give the same plan.
 
 ## How sure it is
 
@@ -75,6 +75,6 @@ The plan is the cheapest that the search finds, which may not be the cheapest th
 - Reading the job file.
 - Writing the plan as text. The proofs stop at the numbers and at the code in each position. They don't cover setting those out in tables, the summary's counts and each stock's cost in it, the words on how to turn the sheet and which way up the backs go, the key that names each code, or the sorting instructions. A test follows printed plans, turning, cutting and gathering as they say, and checks all of these against the job. Its generated jobs have two stocks, up to four decks and sheets of up to 120 cards.
 - That a position which would only make surplus is left blank.
-- That the search finishes with a plan, without a crash. It's tried on the largest counts, prices and sheets.
+- That the search finishes with a plan, without a crash. It's tried on the largest counts, prices and sheets, and the time has to grow about in step with the job.
 - That the plan is a cheap one. It's compared with an exhaustive search on small jobs, and with published optimums. Generated games, among them decks that fill whole sheets, have to cost no more than the plain plan. So do eight games of 100 to 300 cards, which also have to stay within 3% above their recorded costs.
-- That the ways which aren't chosen would cover the demand too. They come from the same search, but only the chosen one is checked on every run.
+- That the ways which aren't chosen would cover the demand too. Only the chosen one is checked on every run.
