@@ -68,7 +68,10 @@ test "following the plan works for many small games" (game: Game) with scenarios
   plan_and_audit(game.scaled_down())
 }
 
-test "following the plan works for decks that fill their sheets" (seed: u64) with scenarios {
+// Each of these games takes a few seconds to plan.
+type Seed = u64 where it < 16
+
+test "following the plan works for decks that fill their sheets" (seed: Seed) with scenarios {
   set_time_limit(120s)
   plan_and_audit(Game.of_full_sheets(seed))
 }
