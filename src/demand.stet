@@ -1,5 +1,5 @@
 // Works out how many decks and cards the pledges and spares require.
-import ./job { Count, Job, Percent, Pledge, max_count }
+import ./job { Count, Job, Percent, Pledge, Reward, max_count }
 
 // How many of one deck to make.
 pub data Order { pledged: Count, spare: Count }
@@ -15,12 +15,12 @@ TooMany is Shown {
   }
 }
 
-pub spec fn decks_per_backer(pledge: Pledge, deck: Int) -> Int {
-  pledge.rewards.sum(reward => if reward.deck == deck { reward.copies } else { 0 })
+pub spec fn decks_per_backer(rewards: [Reward], deck: Int) -> Int {
+  rewards.sum(reward => if reward.deck == deck { reward.copies } else { 0 })
 }
 
 pub spec fn decks_pledged(pledges: [Pledge], deck: Int) -> Int {
-  pledges.sum(pledge => pledge.backers * decks_per_backer(pledge, deck))
+  pledges.sum(pledge => pledge.backers * decks_per_backer(pledge.rewards, deck))
 }
 
 // The pledged decks with the spoilage allowance on top, rounded up to whole decks, and the spares.
@@ -61,11 +61,7 @@ fn count_pledged(pledges: [Pledge], deck_count: Size) -> List<i128> {
       invariant every deck in 0..deck_count {
         totals[deck]
           == decks_pledged(pledges[..at], deck)
-            + pledge.backers * pledge.rewards[..done].sum(other => if other.deck == deck {
-              other.copies
-            } else {
-              0
-            })
+            + pledge.backers * decks_per_backer(pledge.rewards[..done], deck)
       }
 
       totals[reward.deck] += pledge.backers * reward.copies
