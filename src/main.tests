@@ -32,6 +32,43 @@ test "a mistake in the job exits with 1, and prints no plan" with scenarios {
   })
 }
 
+// A job whose deck Base has these lines, from line 19 on.
+fn job_with_base(lines: Str) -> Text {
+  terms = "columns = 3\nrows = 2\nturn = left-right\nplate price = 100\nsheet price = 0.5"
+  """
+    spoilage = 0%
+    [stock Linen]
+    paper = 63 x 88 mm
+    finish = linen
+    {terms}
+    [stock Foil]
+    paper = silver board
+    finish = foil
+    {terms}
+    [deck Base]
+    {lines}
+    [pledge Core]
+    backers = 100
+    1 x Base
+    """
+}
+
+// `message` is how the message has to begin.
+fn expect_refusal(base: Str, message: Str) {
+  with_tool(() => {
+    run = run_command("", input: job_with_base(base))
+    expect run.exit_code == 1 and run.stdout == ""
+    expect run.stderr.starts_with("cardplan: {message}")
+  })
+}
+
+test "a deck's unknown stock is refused, even if each card has its own" with scenarios {
+  expect_refusal(
+    "stock = Nowhere\nback = Ember\n6 x Phoenix | stock = Foil",
+    "line 19: there's no [stock Nowhere]\n",
+  )
+}
+
 test "a missing file or a wrong option exits with 2" with scenarios {
   with_tool(() => {
     expect run_command("x")
