@@ -125,8 +125,17 @@ fn listed_items(section: Section) -> [Item] {
   section.items
 }
 
+spec fn names_no_unknown_stock(settings: Settings, stocks: Names) -> Bool {
+  if settings.get("stock") is some(stock) { stocks.indexes.has(unicode.name_key(stock.value)) }
+}
+
 // `deck` is the index that this deck will have. A card's own back or stock overrides the deck's.
 fn read_deck(section: Section, deck: Size, stocks: Names) -> (Deck, List<Card>) {
+  claim if succeeds {
+    names_no_unknown_stock(section.settings, stocks)
+      and every item in section.items { names_no_unknown_stock(item.settings, stocks) }
+  }
+
   deck_form = Form.of(section, ["stock", "back", "spares"])
   var cards = List<Card>(), names = Names { kind: "card" }
   for item in listed_items(section) {

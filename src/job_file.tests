@@ -1,3 +1,4 @@
+import ./games { Game }
 import ./samples { small_job, small_job_file }
 
 // The message for the sample file, once `before` has been changed to `after`.
@@ -67,4 +68,23 @@ test "a damaged file is read or refused, without a panic" (position: u16, new_by
   index = Int(position) % file.size
   if new_byte is some(byte) { file[index] = byte } else { file.truncate(index) }
   _ = parse(file.utf8_lossy()) catch _ { return }
+}
+
+// The line at which the file is refused, if it is.
+fn refused_at(lines: [Text]) -> Int? {
+  _ = parse(lines.join("\n")) catch e { return e.line }
+  none
+}
+
+fn lines_of(game: Game) -> List<Text> { game.file().lines().map(line => copy line) }
+
+test "wherever a job names a stock, it has to be one that it defines" (game: Game) {
+  lines = lines_of(game)
+  expect refused_at(lines) is none
+  for index, line in lines {
+    if not line.contains("stock = ") { continue }
+    var changed = copy lines
+    changed[index] = line.replace("stock = ", "stock = un")
+    expect refused_at(changed) == index + 1
+  }
 }
