@@ -15,6 +15,7 @@
 5. The printer can run every layout: it fits the sheet, and its run is a length that the printer takes.
 6. The cost is exactly the plates plus the sheets, and I'm never shown a cheaper plan than the one that was chosen.
 7. Following the sorting instructions puts every pile with its own card and deck.
+8. Every stock that a job names is one that it defines, or the job is refused.
 
 ## Other rules
 - Two stocks never share a sheet, even if their paper and finish read the same, since their cards may differ in size.

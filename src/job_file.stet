@@ -137,6 +137,10 @@ fn read_deck(section: Section, deck: Size, stocks: Names) -> (Deck, List<Card>) 
   }
 
   deck_form = Form.of(section, ["stock", "back", "spares"])
+
+  // The deck's settings have to be right even if every card overrides them.
+  if deck_form.optional("stock") is some(stock) { _ = stocks.find(stock.line, stock.value) }
+
   var cards = List<Card>(), names = Names { kind: "card" }
   for item in listed_items(section) {
     names.add(item.line, item.name)
