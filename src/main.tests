@@ -69,6 +69,16 @@ test "a deck's unknown stock is refused, even if each card has its own" with sce
   )
 }
 
+test "a card that has run into a name or a back is refused" with scenarios {
+  expect_refusal("stock = Linen\nback = Ember\n2 x Spark, 4 x Cinder", "line 21:")
+  expect_refusal("stock = Linen\nback = Ember\n6 x Spark\t4 x Cinder", "line 21:")
+  expect_refusal("stock = Linen\nback = Pickaxe 5 X Coal Seam\n1 x Canary", "line 20:")
+  expect_refusal(
+    "stock = Linen\nback = Ember\n1 x Goblin\n1 x Dragon | back = Cave4\t×\tCinder",
+    "line 22:",
+  )
+}
+
 test "a missing file or a wrong option exits with 2" with scenarios {
   with_tool(() => {
     expect run_command("x")
