@@ -88,3 +88,66 @@ test "wherever a job names a stock, it has to be one that it defines" (game: Gam
     expect refused_at(changed) == index + 1
   }
 }
+
+// Adds `extra` to each line of each deck in turn, and expects a refusal at that line.
+fn expect_refused_after_each_deck_line(game: Game, extra: Str) {
+  lines = lines_of(game)
+  var is_in_deck = false
+  for index, line in lines {
+    if line.starts_with("[") { is_in_deck = line.starts_with("[deck") }
+    if not is_in_deck { continue }
+    var changed = copy lines
+    changed[index].add(extra)
+    expect refused_at(changed) == index + 1
+  }
+}
+
+// What someone might leave between two things that belong on different lines.
+table Joint | text: Str {
+  space     | " "
+  tab       | "\t"
+  comma     | ", "
+  semicolon | ";"
+  bar       | " | "
+  hash      | " # "
+  bracket   | " ("
+}
+
+table Gap | text: Str {
+  space   | " "
+  tab     | "\t"
+  wide    | " \t "
+  pasted  | " \u{a0}"
+}
+
+table Times | text: Str {
+  small     | "x"
+  capital   | "X"
+  sign      | "×"
+}
+
+table Ending | text: Str {
+  name       | "Cinder"
+  digits     | "52"
+  times      | "x"
+  accented   | "Épée"
+  settings   | "Cinder | stock = s1"
+}
+
+data CardLine { copies: PositiveCount, before: Gap, times: Times, after: Gap, ending: Ending }
+
+fn CardLine.written(self) -> Text {
+  "{@copies}{@before.text}{@times.text}{@after.text}{@ending.text}"
+}
+
+test "whichever line of a deck a card runs onto, the job is refused" (
+  game: Game,
+  joint: Joint?,
+  card: CardLine,
+) {
+  // On a line of its own, it's a card.
+  job = parse(game.file() + "[deck Last]\nstock = s0\nback = B\n{card.written()}")
+  expect job.cards.last()?.copies == card.copies
+
+  expect_refused_after_each_deck_line(game, "{joint?.text else ""}{card.written()}")
+}
