@@ -16,6 +16,7 @@
 6. The cost is exactly the plates plus the sheets, and I'm never shown a cheaper plan than the one that was chosen.
 7. Following the sorting instructions puts every pile with its own card and deck.
 8. Every stock that a job names is one that it defines, or the job is refused.
+9. If one card's line, written as `4 x Cinder`, runs onto the end of a card's name or a back, the job is refused, and there's never a plan without that card.
 
 ## Other rules
 - Two stocks never share a sheet, even if their paper and finish read the same, since their cards may differ in size.

@@ -6,6 +6,7 @@ import ./job {
 }
 import ./sections { Item, Mistake, Section, Setting, Settings }
 import ./sheet { Extent, Grid, Turn, max_extent }
+import ./slips
 
 // The settings of one section or item. `owner` is what a message calls it.
 type Form { line: Int, owner: Text, settings: read Settings }
@@ -140,11 +141,14 @@ fn read_deck(section: Section, deck: Size, stocks: Names) -> (Deck, List<Card>) 
 
   // The deck's settings have to be right even if every card overrides them.
   if deck_form.optional("stock") is some(stock) { _ = stocks.find(stock.line, stock.value) }
+  if deck_form.optional("back") is some(back) { slips.check_name(back.line, back.value) }
 
   var cards = List<Card>(), names = Names { kind: "card" }
   for item in listed_items(section) {
+    slips.check_name(item.line, item.name)
     names.add(item.line, item.name)
     form = Form(item.line, "the card {item.name}", item.settings, ["stock", "back"])
+    if form.optional("back") is some(own) { slips.check_name(own.line, own.value) }
     back = form.optional("back") else deck_form.required("back")
     stock = form.optional("stock") else deck_form.required("stock")
     cards.push(Card {

@@ -63,6 +63,16 @@ test "a section has to be of a known kind, with the list that suits it" {
     == "line 11: this belongs under a [deck] or a [pledge] heading"
 }
 
+test "only a card's name or a back is refused for holding a card" {
+  expect mistake("3 x Goblin", "3 x x Factor") == "no mistake"
+  expect mistake("310 gsm", "63 x 88 mm") == "no mistake"
+  expect mistake("= linen", "= 2 x varnish") == "no mistake"
+  expect mistake("3 x Goblin", "# was 2 x Spark\n3 x Goblin") == "no mistake"
+
+  // A stock's name and a deck's come up again in the lines that refer to them.
+  expect mistake(each("Linen", "Foil", "Bonus", "Core"), "2 x Fun") == "no mistake"
+}
+
 test "a damaged file is read or refused, without a panic" (position: u16, new_byte: u8?) {
   var file = copy small_job_file.bytes
   index = Int(position) % file.size

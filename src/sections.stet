@@ -62,11 +62,13 @@ fn add_setting(edit settings: Settings, line: Int, text: Str) {
   settings[key] = Setting { line, key, value }
 }
 
+pub fn is_times_sign(word: Str) -> Bool { word is "x" | "X" | "×" }
+
 fn parse_item(line: Int, text: Str) -> Item {
   parts = text.split('|').list()
   (count, rest) = first_word(parts[0])
   (times, name) = first_word(rest)
-  if not ["x", "X", "×"].has(times) or name.is_empty() {
+  if not is_times_sign(times) or name.is_empty() {
     fail Mistake { line, message: "expected a count and a name, as in '4 x Goblin'" }
   }
 
