@@ -79,6 +79,13 @@ test "a card that has run into a name or a back is refused" with scenarios {
   )
 }
 
+test "a setting that has run into a name or a back is refused" with scenarios {
+  expect_refusal("stock = Linen\nback = Ember\n5 x Spark\n1 x Diamond, stock: Foil", "line 22:")
+  expect_refusal("stock = Linen\nback = Ember, spares: 50\n6 x Spark", "line 20:")
+  back = each("Gem, stock: Foil", "Gem (Stock : Foil)")
+  expect_refusal("stock = Linen\nback = Ember\n5 x Spark\n1 x Diamond | back = {back}", "line 22:")
+}
+
 test "a missing file or a wrong option exits with 2" with scenarios {
   with_tool(() => {
     expect run_command("x")
