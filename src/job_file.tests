@@ -161,3 +161,33 @@ test "whichever line of a deck a card runs onto, the job is refused" (
 
   expect_refused_after_each_deck_line(game, "{joint?.text else ""}{card.written()}")
 }
+
+table DeckSetting | key: Str | value: Str {
+  stock           | "stock"  | "s1"
+  back            | "back"   | "Lair"
+  spares          | "spares" | "50"
+}
+
+// Bit i of `capitals` says whether the key's letter i is a capital.
+data SettingLine { setting: DeckSetting, capitals: u8, before: Gap?, has_colon: Bool, after: Gap? }
+
+fn SettingLine.written(self) -> Text {
+  var key = ""
+  for index in 0..@setting.key.size {
+    letter = @setting.key[index..index + 1]
+    key.add(if ((@capitals >> index) & 1) == 1 { letter.upper_ascii() } else { letter })
+  }
+
+  sign = if @has_colon { ":" } else { "=" }
+  "{key}{@before?.text else ""}{sign}{@after?.text else ""}{@setting.value}"
+}
+
+test "whichever line of a deck a setting runs onto, the job is refused" (
+  game: Game,
+  joint: Joint,
+  setting: SettingLine,
+) {
+  // A bar and an = are the right way to give a card a setting.
+  if joint is :bar and not setting.has_colon { return }
+  expect_refused_after_each_deck_line(game, "{joint.text}{setting.written()}")
+}
