@@ -73,6 +73,13 @@ test "only a card's name or a back is refused for holding a card" {
   expect mistake(each("Linen", "Foil", "Bonus", "Core"), "2 x Fun") == "no mistake"
 }
 
+test "only a card's name or a back is refused for holding a setting" {
+  expect mistake("310 gsm", "card stock: 310 gsm") == "no mistake"
+  expect mistake("= linen", "= front: gloss, back: matte") == "no mistake"
+  expect mistake("3 x Goblin", "# spares: 50\n3 x Goblin") == "no mistake"
+  expect mistake(each("Linen", "Foil", "Bonus", "Core"), "Rolling Stock: Red") == "no mistake"
+}
+
 test "a damaged file is read or refused, without a panic" (position: u16, new_byte: u8?) {
   var file = copy small_job_file.bytes
   index = Int(position) % file.size

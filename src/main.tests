@@ -5,6 +5,8 @@ import ./games { Art, DeckList, Design, Game, Sheet, Terms, Tier }
 import ./samples { small_job_file }
 
 const small_plan: Str = embed "../test/small_plan.txt"
+const real_names: Str = embed "../test/real_names.txt"
+const real_names_plan: Str = embed "../test/real_names_plan.txt"
 
 fn with_tool(scene: fn()) {
   scenarios.run(main, autostart: false, files: [("job.txt", small_job_file)], scene)
@@ -84,6 +86,12 @@ test "a setting that has run into a name or a back is refused" with scenarios {
   expect_refusal("stock = Linen\nback = Ember, spares: 50\n6 x Spark", "line 20:")
   back = each("Gem, stock: Foil", "Gem (Stock : Foil)")
   expect_refusal("stock = Linen\nback = Ember\n5 x Spark\n1 x Diamond | back = {back}", "line 22:")
+}
+
+test "real names that only come near to a slip are printed in full" with scenarios {
+  with_tool(() => {
+    expect run_command("", input: real_names) == CommandResult { stdout: real_names_plan }
+  })
 }
 
 test "a missing file or a wrong option exits with 2" with scenarios {

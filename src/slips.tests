@@ -9,6 +9,14 @@ test "the message for a card says how to mend both a slip and a real name" {
       + "If it's a real name, leave out the space before the x, as in '2x Ore'"
 }
 
+test "the message for a setting says how to mend both a slip and a real name" {
+  expect verdict("Diamond, stock: Foil")
+    == "line 7: a setting seems to have run into 'Diamond, stock: Foil'. "
+      + "Put a card's setting after a |, as in '| stock = Foil', "
+      + "and a deck's on its own line above the cards, as in 'spares = 50'. "
+      + "If it's a real name, use a dash for the colon, as in 'Rolling Stock - Caboose'"
+}
+
 test holds_card {
   "4 x Cinder"             => true
   "Cave4  ×  Cinder"       => true
@@ -24,4 +32,24 @@ test holds_card {
   "Damage 2 x"             => false
   "x Factor"               => false
   "Spark"                  => false
+}
+
+test holds_setting {
+  "stock: Foil"                       => true
+  "Rolling Stock: Caboose"            => true
+  "Gem (BACK  :Lair)"                 => true
+  "Gem, stock\u{a0}: Foil"            => true
+  "Promo 3spares:"                    => true
+  "Gem—back: Lair"                    => true
+  "Payback: Double, back: Lair: Deep" => true
+  "Act 1:back:"                       => true
+  "Payback: Double"                   => false
+  "Caféback: Gold"                    => false
+  "Cafe\u{301}back: Gold"             => false
+  "Stocks: Rising"                    => false
+  "Spare: Wheel"                      => false
+  "Rolling Stock - Caboose"           => false
+  "Back to Base: Now"                 => false
+  "Order: Fall Back"                  => false
+  ":"                                 => false
 }
