@@ -1,11 +1,7 @@
 # Notes
 
 ## Open questions
-- **What is the spoilage allowance a share of?** It's taken as a share of what was pledged, and is added on top: 5% on 1,000 decks prints 1,050. A creator who means "5% of what's printed will be lost" needs 1,053, and should enter 5.27%.
-- **What are "spares"?** They're taken to be the spoilage allowance, and any fixed number of extra decks that the creator asks for.
-- **What do the printer's prices look like?** Each stock has one price for a layout's plates, which covers both sides, and one price for a sheet. There are no quantity discounts, and no saving when two layouts happen to have the same back.
-- **Should a card's name be refused if it looks like a slip?** A name runs to the first `|` or the end of its line. So `6 x Spark, 4 x Cinder` is six of one card and no Cinders, and `1 x Diamond, stock: Foil` is printed on its deck's stock. The plan shows those names in full. Refusing them would also refuse real names, such as `Trade: 1 x Wood, 2 x Ore`.
-- **Is the same name in two decks the same card?** It's taken as two cards, with piles of their own. Pooling them could save positions and plates, but would print the wrong picture if they differ.
+None.
 
 ## Rules that must always hold
 1. No backer goes short: every card is printed in at least the quantity that pledges and spares require.
@@ -19,9 +15,14 @@
 9. If one card's line, written as `4 x Cinder`, runs onto the end of a card's name or a back, the job is refused, and there's never a plan without that card.
 
 ## Other rules
+- Spoilage is a share of what's pledged, added on top and rounded up to whole decks: 5% on 1,000 decks prints 1,050.
+- Spares are that allowance plus the deck's fixed extra decks.
+- A stock has one plate price and one sheet price. There are no quantity discounts, and no saving when two layouts have the same back.
+- The same name in two decks is two cards, never pooled.
 - Two stocks never share a sheet, even if their paper and finish read the same, since their cards may differ in size.
 - The names of stocks, decks, cards and pledges are compared without regard to case. Backs are the same only if they're spelled exactly alike.
 - A name that's listed twice, an unknown setting and a setting below a section's list are mistakes, and no plan is printed.
+- In README.md's rule on slips, a digit is 0 to 9, as in a count. A space is any Unicode space, such as a no-break one, and a letter is one of any alphabet, with its accents.
 - Lines end with LF or CR LF. Any other line break within a line is a mistake, even in a comment.
 - A position that would only make surplus is left blank, and blanks don't count as surplus.
 - Of two plans that cost the same, the one with fewer layouts is chosen.

@@ -30,7 +30,7 @@ With no file, it reads standard input. It exits with 1 for a mistake in the job,
     backers = 820
     1 x Base
 
-There can be any number of each section, in any order. A line that begins with `#` is a comment. No name or value can contain `=`.
+There can be any number of each section, in any order. A line that begins with `#` is a comment, and any other `#` is ordinary text, as in `Promo #3`. No name or value can contain `=`. Every stock that's named has to have a `[stock]` section.
 
 | Where | Setting | Meaning |
 |-|-|-|
@@ -41,11 +41,22 @@ There can be any number of each section, in any order. A line that begins with `
 | | `plate price` | The price of setting up one layout, for both sides |
 | | `sheet price` | The price of one printed sheet |
 | | `minimum run`, `run step` | Optional. Each run is at least the minimum, and a multiple of the step |
-| `[deck]` | `stock`, `back` | These apply to each card that doesn't give its own after a `\|` |
+| `[deck]` | `stock`, `back` | These apply to each card that doesn't give its own after a `\|`. A deck can leave one out if all of its cards give it |
 | | `spares` | Optional. Extra decks on top of the spoilage allowance |
 | | `4 x Goblin` | A card, and how many of it go in one deck |
 | `[pledge]` | `backers` | How many people chose this pledge or add-on |
 | | `1 x Base` | A deck, and how many of it each of them gets |
+
+### Slips in a name
+
+Each card goes on its own line. In case a card or a setting has run into it, a card's name or any `back` is a mistake if it holds either of these:
+
+- A digit, followed by an `x`, `X` or `×` that has one or more spaces on each side, as in `6 x Spark, 4 x Cinder`. The count that begins a card's line is no part of its name.
+- The word `stock`, `back` or `spares`, in any case and not straight after a letter, followed by a colon, with or without spaces before it, as in `1 x Diamond, stock: Foil`.
+
+Tabs count as spaces. The rule doesn't apply to headings, comments or other settings, so `paper = 63 x 88 mm` is fine, and so are the names `Payback: Double` and `Jekyll x Hyde`. If it refuses a real name, write that another way, such as `Trade: 1x Wood, 2x Ore` or `Rolling Stock - Caboose`.
+
+Other slips, such as `6 x Spark, 4x Cinder`, are still read as one name, so **check each deck's size in the plan.**
 
 ## The plan
 
@@ -59,6 +70,7 @@ The plan is the cheapest that the search finds, which may not be the cheapest th
 ## How sure it is
 
 **Proved,** from the job as it was read, for every run that finishes
+- A deck is refused if it or any of its cards names a stock that isn't among those found in the file. Finding the stocks and the settings is only tested.
 - The number needed of each card is its copies per deck, times the pledged decks with their spoilage allowance and spares.
 - A job that has been read is refused just when it needs more than a billion of one card, and the refusal names a deck that does.
 - Each card's surplus is exactly what the layouts and runs yield, less what's needed.
@@ -72,7 +84,7 @@ The plan is the cheapest that the search finds, which may not be the cheapest th
 - Each layout fits its sheet, and each run meets the printer's minimum and step.
 
 **Only tested**
-- Reading the job file.
+- Reading the job file, including the refusal of slips. Tests run a card or a setting onto each line of each deck in generated jobs, and misspell each stock that those jobs name.
 - Writing the plan as text. The proofs stop at the numbers and at the code in each position. They don't cover setting those out in tables, the summary's counts and each stock's cost in it, the words on how to turn the sheet and which way up the backs go, the key that names each code, or the sorting instructions. A test follows printed plans, turning, cutting and gathering as they say, and checks all of these against the job. Its generated jobs have two stocks, up to four decks and sheets of up to 120 cards.
 - That a position which would only make surplus is left blank.
 - That the search finishes with a plan, without a crash. It's tried on the largest counts, prices and sheets, and the time has to grow about in step with the job.
