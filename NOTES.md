@@ -6,18 +6,23 @@ None.
 ## Rules that must always hold
 1. No backer goes short: every card is printed in at least the quantity that pledges and spares require.
 2. The surplus is exact: it's what the layouts and run lengths yield, less what's needed.
-3. Each back lands behind its own front when the sheet is turned.
+3. Each back lands behind its own front when the sheet is turned: every card has its own back behind it on the plate that its layout uses, and no plate serves two stocks.
 4. Cards that need different paper or finishes never share a sheet.
 5. The printer can run every layout: it fits the sheet, and its run is a length that the printer takes.
-6. The cost is exactly the plates plus the sheets, and I'm never shown a cheaper plan than the one that was chosen.
+6. The cost is exactly what the quote charges, which is each plate once and each run at its own price, and I'm never shown a cheaper plan than the one that was chosen.
 7. Following the sorting instructions puts every pile with its own card and deck.
 8. Every stock that a job names is one that it defines, or the job is refused.
 9. If one card's line, written as `4 x Cinder`, runs onto the end of a card's name or a back, the job is refused, and there's never a plan without that card.
+10. No layout would cost less at a longer run that the printer takes.
 
 ## Other rules
 - Spoilage is a share of what's pledged, added on top and rounded up to whole decks: 5% on 1,000 decks prints 1,050.
 - Spares are that allowance plus the deck's fixed extra decks.
-- A stock has one plate price and one sheet price. There are no quantity discounts, and no saving when two layouts have the same back.
+- Every sheet of a layout costs the price of the largest break that its own run reaches. Runs aren't added together.
+- Layouts share back plates only on a stock that prices them apart. There are never two where one has room to serve the layouts of both, even if they're free.
+- A plan never costs more than the plan for the same job with no breaks and the two plate prices added, once that plan's runs are charged at the breaks.
+- A break's length is written like any other count, with no commas. Lengths are compared as numbers, so `from 01000` repeats `from 1000`.
+- A break may lie below the minimum run or between two steps, and may leave the price as it was. It's checked like any other.
 - The same name in two decks is two cards, never pooled.
 - Two stocks never share a sheet, even if their paper and finish read the same, since their cards may differ in size.
 - The names of stocks, decks, cards and pledges are compared without regard to case. Backs are the same only if they're spelled exactly alike.
@@ -25,7 +30,7 @@ None.
 - In README.md's rule on slips, a digit is 0 to 9, as in a count. A space is any Unicode space, such as a no-break one, and a letter is one of any alphabet, with its accents.
 - Lines end with LF or CR LF. Any other line break within a line is a mistake, even in a comment.
 - A position that would only make surplus is left blank, and blanks don't count as surplus.
-- Of two plans that cost the same, the one with fewer layouts is chosen.
+- Of two plans that cost the same, the one with fewer layouts is chosen, and then the one with fewer sheets. So a run is lengthened to a break only if that's cheaper.
 - A deck with no backers and no spares isn't printed, and the plan says so.
 - When a sheet is turned top to bottom, its backs are printed upside down, so that a cut card is upright on both sides when it's turned like a page.
 - Prices have up to four decimal places and no currency, and costs are never rounded. The spoilage allowance has up to two places, and is at most 100%.
