@@ -13,6 +13,10 @@ pub type Price = Money where 0 <= it <= 1_000_000_000
 pub type Hundredths = Decimal(2)
 pub type Percent = Hundredths where 0 <= it <= 100
 
+// Every sheet of a run that reaches `length` costs `price`, unless it reaches a larger break too.
+pub data Break { length: PositiveCount, price: Price }
+pub type Breaks = List<Break> where every at in 1..it.size { it[at - 1].length < it[at].length }
+
 // One paper with one finish, and the printer's terms for it.
 pub data Stock {
   name: Text,
@@ -22,9 +26,13 @@ pub data Stock {
   turn: Turn,
   plate_price: Price,  // for both sides of one layout
   sheet_price: Price,
+  breaks: Breaks = [],
   minimum_run: PositiveCount = 1,
   run_step: PositiveCount = 1,  // Every run is a multiple of this.
 }
+
+// Whether the cost depends on more than the numbers of layouts and of sheets.
+pub fn Stock.has_savings(self) -> Bool { not @breaks.is_empty() }
 
 pub data Deck { name: Text, spares: Count = 0 }
 

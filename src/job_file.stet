@@ -1,8 +1,8 @@
 // Reads a Job from the text of a job file. README.md describes the format.
 import unicode
 import ./job {
-  Card, Count, Deck, Hundredths, Job, Money, Percent, Pledge, PositiveCount, Price, Reward, Stock,
-  max_count,
+  Break, Breaks, Card, Count, Deck, Hundredths, Job, Money, Percent, Pledge, PositiveCount, Price,
+  Reward, Stock, max_count,
 }
 import ./sections { Item, Mistake, Section, Setting, Settings }
 import ./sheet { Extent, Grid, Turn, max_extent }
@@ -11,10 +11,16 @@ import ./slips
 // The settings of one section or item. `owner` is what a message calls it.
 type Form { line: Int, owner: Text, settings: read Settings }
 
+// This stands for the key of every price break, in a list of keys.
+const break_key = "sheet price from N"
+
+// Returns the length as it's written, or none if the setting isn't a price break.
+fn break_length(setting: Setting) -> Str? { setting.key.strip_prefix("sheet price from ") }
+
 // Refuses any other key, since a misspelled one would otherwise be ignored.
 fn Form.new(line: Int, take owner: Text, settings: Settings, keys: [Str]) -> Form {
   for _, setting in settings {
-    if not keys.has(setting.key) {
+    if not keys.has(if break_length(setting) is none { setting.key } else { break_key }) {
       fail Mistake {
         line: setting.line,
         message: "'{setting.key}' isn't a setting of {owner}, which takes: {keys.join(", ")}",
@@ -92,13 +98,52 @@ fn Names.find(self, line: Int, name: Str) -> Size {
     else fail Mistake { line, message: "there's no [{@kind} {name}]" }
 }
 
+fn read_breaks(settings: Settings, sheet_price: Price) -> Breaks {
+  var breaks = List<Break>(), lines = Map<Int, Int>()
+  for _, setting in settings {
+    written = break_length(setting) else continue
+    line = setting.line
+    length = whole_number(
+      Setting { line, key: "a break's length", value: unicode.trim(written) },
+      2,
+      max_count,
+    )
+    if lines.has(length) {
+      fail Mistake { line, message: "'sheet price from {length}' is set twice" }
+    }
+
+    lines[length] = line
+    breaks.push(Break { length, price: price(setting) })
+  }
+
+  breaks.sort_by(one => one.length)
+  for at, one in breaks {
+    if one.price > (if at == 0 { sheet_price } else { breaks[at - 1].price }) {
+      fail Mistake {
+        line: lines[one.length],
+        message: "a sheet can't cost more in a run of {one.length} than in a run of {one.length - 1}",
+      }
+    }
+  }
+
+  breaks
+}
+
 fn read_stock(section: Section) -> Stock {
   if section.items.first() is some(item) {
     fail Mistake { line: item.line, message: "this belongs under a [deck] or a [pledge] heading" }
   }
 
   form = Form.of(section, [
-    "paper", "finish", "columns", "rows", "turn", "plate price", "sheet price", "minimum run",
+    "paper",
+    "finish",
+    "columns",
+    "rows",
+    "turn",
+    "plate price",
+    "sheet price",
+    break_key,
+    "minimum run",
     "run step",
   ])
   Stock {
@@ -109,6 +154,7 @@ fn read_stock(section: Section) -> Stock {
     turn: turn(form.required("turn")),
     plate_price: price(form.required("plate price")),
     sheet_price: price(form.required("sheet price")),
+    breaks: read_breaks(section.settings, price(form.required("sheet price"))),
     minimum_run: if form.optional("minimum run") is some(given) {
       positive_count(given)
     } else {

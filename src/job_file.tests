@@ -1,5 +1,5 @@
 import ./games { Game }
-import ./samples { small_job, small_job_file }
+import ./samples { linen_with_breaks, small_job, small_job_file }
 
 // The message for the sample file, once `before` has been changed to `after`.
 fn mistake(before: Str, after: Str) -> Text {
@@ -14,6 +14,42 @@ test "a file is read whatever the order of its sections" {
 test "a printer's minimum run and run step are read" {
   stock = parse(small_job_file + "\nminimum run = 200\nrun step = 25").stocks[1]
   expect stock.minimum_run == 200 and stock.run_step == 25
+}
+
+// The message once these lines are added below Linen's sheet price of 0.50, from line 11 on.
+fn mistake_in_breaks(lines: Str) -> Text { mistake("0.50", "0.50\n{lines}") }
+
+test "price breaks are read in any order" {
+  file = small_job_file + "\nsheet price from 2000 = 0.3\nSheet Price From\t 1150 = 0.375"
+  expect parse(file).stocks[1].breaks == linen_with_breaks().breaks
+  expect mistake_in_breaks("sheet price from 2 = 0.5\nsheet price from 1000000000 = 0")
+    == "no mistake"
+}
+
+test "a break's length is a whole number from 2 to a billion" {
+  length = each("1", "0", "-5", "1000000001", "99999999999999999999", "1,000", "2.5", "n", "9 up")
+  expect mistake_in_breaks("sheet price from {length} = 0.4")
+    == "line 11: a break's length must be a whole number from 2 to 1000000000, not '{length}'"
+}
+
+test "a break needs a length and a price, and belongs to a stock" {
+  line = each("sheet price from = 0.4", "sheet price from500 = 0.4", "sheet price from 500 = -1")
+  expect mistake_in_breaks(line).starts_with("line 11:")
+  expect mistake("spares", "sheet price from 500")
+    .starts_with("line 29: 'sheet price from 500' isn't")
+}
+
+test "a break that repeats a length is refused, however that's written" {
+  length = each("500", "0500", " 500", "+500")
+  expect mistake_in_breaks("sheet price from 500 = 0.4\nsheet price from {length} = 0.4")
+    == "line 12: 'sheet price from 500' is set twice"
+}
+
+test "a break that raises the price is refused at its own line" {
+  expect mistake_in_breaks("sheet price from 500 = 0.5001")
+    == "line 11: a sheet can't cost more in a run of 500 than in a run of 499"
+  expect mistake_in_breaks("sheet price from 2000 = 0.45\nsheet price from 1000 = 0.4")
+    == "line 11: a sheet can't cost more in a run of 2000 than in a run of 1999"
 }
 
 test "a missing or misspelled setting is refused" {

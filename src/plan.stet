@@ -2,6 +2,7 @@
 // decides whether they keep the rules, so nothing here depends on how they were found.
 import ./demand { Demand, cards_required }
 import ./job { Job, Stock }
+import ./quote { Cost, plates_cost, quoted_run, run_cost }
 import ./sheet { Side }
 
 // `cards` has the index of the job's card in each position, in reading order. Any positions after
@@ -9,9 +10,6 @@ import ./sheet { Side }
 pub data Layout { stock: Size, run: Int, cards: List<Size> }
 
 pub type Fault = unprintable_layout | card_is_short
-
-// An exact amount of money, in ten-thousandths. A total can be too large for a Decimal.
-pub type Cost = i128
 
 pub spec fn printer_accepts(stock: Stock, layout: Layout) -> Bool {
   layout.cards.size <= stock.grid.columns * stock.grid.rows
@@ -138,15 +136,9 @@ pub proof fn cards_on_a_sheet_match(plan: Plan, layout: Layout, one: Size, other
   claim first.paper == second.paper and first.finish == second.finish
 }
 
-pub fn cost_of(stock: Stock, layout_count: Int, sheets: Int) -> Cost {
-  claim result == layout_count * stock.plate_price.units + sheets * stock.sheet_price.units
-
-  i128(layout_count) * stock.plate_price.units + i128(sheets) * stock.sheet_price.units
-}
-
 spec fn bill(job: Job, layouts: [Layout]) -> Int {
   layouts.sum(layout => if job.stocks.get(layout.stock) is some(stock) {
-    stock.plate_price.units + layout.run * stock.sheet_price.units
+    stock.plate_price.units + quoted_run(stock, layout.run)
   } else {
     0
   })
@@ -156,7 +148,10 @@ pub fn Plan.cost(self) -> Cost {
   claim result == bill(@job, @layouts)
 
   var total: Cost = 0
-  for layout in @layouts { total += cost_of(@job.stocks[layout.stock], 1, layout.run) }
+  for layout in @layouts {
+    stock = @job.stocks[layout.stock]
+    total += plates_cost(stock, 1) + run_cost(stock, layout.run)
+  }
 
   total
 }

@@ -1,4 +1,4 @@
-import ./samples { small_job }
+import ./samples { linen_with_breaks, small_job }
 
 const base = Layout { stock: 0, run: 110, cards: [0, 0, 0, 1] }
 const foil = Layout { stock: 1, run: 10, cards: [2, 2, 2, 2, 2, 2] }
@@ -12,6 +12,12 @@ test "a plan counts its surplus and its cost" {
   expect plan.printed == [330, 110, 60]
   expect [0, 1, 2].map(card => plan.surplus(card)) == [0, 0, 6]
   expect plan.cost() == 260_0000
+}
+
+test "each run is charged at its own price, and runs aren't added together" {
+  job = Job { ..small_job(), stocks: [linen_with_breaks(), small_job().stocks[1]] }
+  plan = checked([Layout { ..base, run: 1400 }, Layout { ..base, run: 800 }, foil], job)
+  expect plan.cost() == 300_0000 + 1400 * 3750 + 810 * 5000
 }
 
 test "a card may be shared among layouts" {

@@ -8,7 +8,8 @@ import ./demand { Demand, is_within_limits }
 import ./draft { Draft }
 import ./job { Job, Stock }
 import ./pattern { Need, Pattern, Press, total_run }
-import ./plan { Cost, Layout, Plan, cost_of }
+import ./plan { Layout, Plan }
+import ./quote { Cost, plates_cost, run_cost }
 import ./search { search }
 
 // How long to search. The time grows in step with it.
@@ -27,7 +28,7 @@ const most_plain_copies = 1_000_000
 pub type Outcome { pub readonly plan: Plan, pub readonly candidates: List<List<Candidate>> }
   claim @candidates.size == @plan.job.stocks.size and every stock in 0..@candidates.size {
     is_best_choice(@plan.job.stocks[stock], @candidates[stock])
-      and choice_is_printed(@candidates[stock], @plan.layouts, stock)
+      and choice_is_printed(@candidates[stock], @plan.layouts, stock, @plan.job.stocks[stock])
   }
 
 // The cards to print on one stock. Each Need's card is an index into `cards` and `copies`.
@@ -70,8 +71,17 @@ fn Batch.layouts(self, way: [Pattern]) -> List<Layout> {
   way.map(found => @layout(found))
 }
 
-fn Batch.cost(self, layout_count: Int, steps: Int) -> Cost {
-  cost_of(@terms, layout_count, steps * @terms.run_step)
+fn Batch.candidate(self, way: [Pattern]) -> Candidate {
+  Candidate {
+    layout_count: way.size,
+    sheets: total_run(way) * @terms.run_step,
+    printing: way.sum(found => run_cost(@terms, found.run * @terms.run_step)),
+    is_chosen: false,
+  }
+}
+
+fn Batch.cost_without_savings(self, layout_count: Int, steps: Int) -> Cost {
+  plates_cost(@terms, layout_count) + i128(steps * @terms.run_step) * @terms.sheet_price.units
 }
 
 // Gives each copy of a card its own position, in order of quantity, as a creator would by hand.
@@ -88,20 +98,32 @@ fn Batch.plain_way(self) -> List<Pattern>? {
 }
 
 // Returns the best that was found for each number of layouts, with the fewest first. A way with
-// more layouts is left out unless it saves sheets.
+// more layouts is left out unless it saves something.
 fn Batch.ways_to_print(self, effort: Effort) -> List<List<Pattern>> {
   if @needs.is_empty() { return [] }
 
   searches = parallel.map(seeds, seed => {
-    search(@press, @needs, effort * steps_per_effort, seed, (count, steps) => @cost(count, steps))
+    search(
+      @press,
+      @needs,
+      effort * steps_per_effort,
+      seed,
+      (count, steps) => @cost_without_savings(count, steps),
+    )
   })
 
   var found = searches.flat_map(each_search => each_search)
   if @plain_way() is some(way) { found.push(way) }
 
-  var ways = List<List<Pattern>>()
-  for way in found.sorted_by(way => (way.size, total_run(way))) {
-    if ways.all(earlier => total_run(way) < total_run(earlier)) { ways.push(way) }
+  found.sort_by(way => (way.size, @candidate(way).rank(@terms)))
+  found.dedup_by(way => way.size)
+
+  var ways = List<List<Pattern>>(), shown = List<Candidate>()
+  for way in take found {
+    candidate = @candidate(way)
+    if not candidate.is_worth_showing(@terms, shown) { continue }
+    shown.push(candidate)
+    ways.push(way)
   }
 
   ways
@@ -112,14 +134,9 @@ fn Batch.choose(self, ways: [List<Pattern>]) -> (List<Layout>, List<Candidate>) 
   claim every layout in result.0 { layout.stock == @stock }
   claim result.1.size == ways.size
   claim is_best_choice(@terms, result.1)
-  claim choice_is_printed(result.1, result.0, @stock)
+  claim choice_is_printed(result.1, result.0, @stock, @terms)
 
-  var candidates = ways.map(way => Candidate {
-    layout_count: way.size,
-    sheets: total_run(way) * @terms.run_step,
-    is_chosen: false,
-  })
-
+  var candidates = ways.map(way => @candidate(way))
   chosen = find_best(@terms, candidates) else return ([], [])
   candidates[chosen].is_chosen = true
   (@layouts(ways[chosen]), candidates)
@@ -136,17 +153,19 @@ pub fn plan_job(job: Job, effort: Effort) -> Outcome {
     invariant candidates.size == stock
     invariant every layout in layouts { layout.stock < stock }
     invariant every done in 0..stock { is_best_choice(job.stocks[done], candidates[done]) }
-    invariant every done in 0..stock { choice_is_printed(candidates[done], layouts, done) }
+    invariant every done in 0..stock {
+      choice_is_printed(candidates[done], layouts, done, job.stocks[done])
+    }
 
     batch = Batch.of(job, demand, stock, cards_by_stock[stock])
     (its_layouts, its_candidates) = batch.choose(batch.ways_to_print(effort))
 
     // One stock's layouts don't count toward another's choice.
     prove every done in 0..stock {
-      choice_is_printed(candidates[done], layouts + its_layouts, done)
+      choice_is_printed(candidates[done], layouts + its_layouts, done, job.stocks[done])
     }
 
-    proof other_stocks_are_ignored(its_candidates, layouts, its_layouts, stock)
+    proof other_stocks_are_ignored(its_candidates, layouts, its_layouts, stock, job.stocks[stock])
     layouts.append(its_layouts)
     candidates.push(its_candidates)
   }

@@ -34,8 +34,8 @@ fn with_plates_at(plate_price: Price) -> Outcome {
 test "another layout is used only if the sheets that it saves are worth more than its plates" {
   // A second layout saves 9 sheets, at 0.50 each.
   expect with_plates_at(4.5).candidates[0] == [
-    Candidate { layout_count: 1, sheets: 83, is_chosen: true },
-    Candidate { layout_count: 2, sheets: 74, is_chosen: false },
+    Candidate { layout_count: 1, sheets: 83, printing: 41_5000, is_chosen: true },
+    Candidate { layout_count: 2, sheets: 74, printing: 37_0000, is_chosen: false },
   ]
 
   cheaper = with_plates_at(4.49).plan

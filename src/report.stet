@@ -3,8 +3,9 @@ import unicode { Align, format_table }
 import ./choice { Candidate, layouts_on, sheets_on }
 import ./codes { Drawing, back_codes, card_code, tell_backs_apart }
 import ./job { Stock }
-import ./plan { Cost, Plan, cost_of }
+import ./plan { Plan }
 import ./planner { Outcome }
+import ./quote { Cost, plates_cost, run_cost }
 import ./sheet { Turn, row_name }
 import ./sorting
 
@@ -29,7 +30,8 @@ fn summary(plan: Plan) -> Text {
     surplus = cards_by_stock[index].sum(card => plan.surplus(card))
     counts = [runs.size, runs.sum(), needed, surplus]
     for column, count in counts { totals[column] += count }
-    rows.push(summary_row(stock.name, counts, cost_of(stock, runs.size, runs.sum())))
+    cost = plates_cost(stock, runs.size) + runs.sum(run => run_cost(stock, run))
+    rows.push(summary_row(stock.name, counts, cost))
   }
 
   rows.push(summary_row("Total", totals, plan.cost()))
@@ -64,9 +66,9 @@ fn comparison_row(stock: Stock, candidate: Candidate) -> List<Text> {
   [
     candidate.layout_count.with_commas(),
     candidate.sheets.with_commas(),
-    money(cost_of(stock, candidate.layout_count, 0)),
-    money(cost_of(stock, 0, candidate.sheets)),
-    money(cost_of(stock, candidate.layout_count, candidate.sheets)),
+    money(plates_cost(stock, candidate.layout_count)),
+    money(candidate.printing),
+    money(candidate.cost(stock)),
     if candidate.is_chosen { "chosen" } else { "" },
   ]
 }

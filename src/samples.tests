@@ -1,5 +1,5 @@
 // Jobs that the tests of several modules share.
-import ./job { Card, Deck, Job, Pledge, Reward, Stock }
+import ./job { Break, Card, Deck, Job, Pledge, Reward, Stock }
 import ./sheet { Grid }
 
 pub fn linen() -> Stock {
@@ -11,6 +11,13 @@ pub fn linen() -> Stock {
     turn: :left_right,
     plate_price: 100,
     sheet_price: 0.5,
+  }
+}
+
+pub fn linen_with_breaks() -> Stock {
+  Stock {
+    ..linen(),
+    breaks: [Break { length: 1150, price: 0.375 }, Break { length: 2000, price: 0.3 }],
   }
 }
 

@@ -8,7 +8,7 @@ import random { Rng }
 import ./draft { Draft }
 import ./pair { Budget }
 import ./pattern { Need, Pattern, Press }
-import ./plan { Cost }
+import ./quote { Cost }
 import ./rework { rework }
 
 // The budget grows with the problem, up to this many cards and positions.
