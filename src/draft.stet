@@ -49,15 +49,18 @@ pub fn Draft.replace(edit self, indexes: [Int], take added: List<Pattern>) {
 
 // Shortens each run as far as it can go, and then blanks the positions that only make surplus.
 // Layouts that end up blank are dropped, and ones that end up the same share their plates.
-pub fn Draft.tidied(self, press: Press) -> List<Pattern> {
+pub fn Draft.tidied(self, press: Press) -> List<Pattern> { @tidied_with(press, run => run) }
+
+// `choose_run` is given the shortest run that would do, and may return a longer one.
+pub fn Draft.tidied_with(self, press: Press, choose_run: fn(Int) -> Int) -> List<Pattern> {
   var spare = copy @spare, runs = Map<List<Size>, Int>()
   for one in @patterns {
     cards = one.cards.sorted()
     var cut = one.run - press.minimum_run
     for alike in cards.chunks_by(card => card) { cut = min(cut, spare[alike[0]] / alike.size) }
-    for card in cards { spare[card] -= cut }
+    run = choose_run(one.run - cut)
+    for card in cards { spare[card] += run - one.run }
 
-    run = one.run - cut
     var kept = List<Size>()
     for card in cards {
       if spare[card] >= run { spare[card] -= run } else { kept.push(card) }

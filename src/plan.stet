@@ -2,14 +2,14 @@
 // decides whether they keep the rules, so nothing here depends on how they were found.
 import ./demand { Demand, cards_required }
 import ./job { Job, Stock }
-import ./quote { Cost, plates_cost, quoted_run, run_cost }
+import ./quote { Cost, Quote, is_cheapest_from, plates_cost, quoted_run, run_cost }
 import ./sheet { Side }
 
 // `cards` has the index of the job's card in each position, in reading order. Any positions after
 // those are blank. `run` is how many copies of the sheet are printed.
 pub data Layout { stock: Size, run: Int, cards: List<Size> }
 
-pub type Fault = unprintable_layout | card_is_short
+pub type Fault = unprintable_layout | card_is_short | longer_run_is_cheaper
 
 pub spec fn printer_accepts(stock: Stock, layout: Layout) -> Bool {
   layout.cards.size <= stock.grid.columns * stock.grid.rows
@@ -34,6 +34,13 @@ pub spec fn covers_demand(job: Job, layouts: [Layout]) -> Bool {
   every card in 0..job.cards.size { cards_printed(layouts, card) >= cards_required(job, card) }
 }
 
+pub spec fn no_longer_run_is_cheaper(job: Job, layouts: [Layout]) -> Bool {
+  every layout in layouts {
+    layout.stock < job.stocks.size
+      and is_cheapest_from(job.stocks[layout.stock], layout.run, layout.run)
+  }
+}
+
 // `printed` has an item for each of the job's cards.
 pub type Plan {
   pub readonly job: Job,
@@ -44,6 +51,7 @@ pub type Plan {
   claim @demand.is_for(@job)
   claim every layout in @layouts { is_printable(@job, layout) }
   claim covers_demand(@job, @layouts)
+  claim no_longer_run_is_cheaper(@job, @layouts)
   claim @printed.size == @job.cards.size
     and every card in 0..@printed.size { @printed[card] == cards_printed(@layouts, card) }
 
@@ -55,6 +63,14 @@ fn can_print(job: Job, layout: Layout) -> Bool {
     and layout.run >= stock.minimum_run
     and layout.run % stock.run_step == 0
     and layout.cards.all(card => card < job.cards.size and job.cards[card].stock == layout.stock)
+}
+
+fn has_cheapest_runs(job: Job, layouts: [Layout]) -> Bool {
+  proved require every layout in layouts { is_printable(job, layout) }
+  claim result == no_longer_run_is_cheaper(job, layouts)
+
+  quotes = job.stocks.map(stock => Quote(stock))
+  layouts.all(layout => quotes[layout.stock].cheapest_run(layout.run) == layout.run)
 }
 
 fn count_printed(layouts: [Layout], card_count: Size) -> List<Int> {
@@ -82,9 +98,11 @@ pub fn Plan.checked(take job: Job, take demand: Demand, take layouts: List<Layou
   claim if succeeds { result.job == old job and result.layouts == old layouts }
   claim succeeds
     == ((every layout in old layouts { is_printable(old job, layout) })
-      and covers_demand(old job, old layouts))
+      and covers_demand(old job, old layouts)
+      and no_longer_run_is_cheaper(old job, old layouts))
 
   if not layouts.all(layout => can_print(job, layout)) { fail Fault.unprintable_layout }
+  if not has_cheapest_runs(job, layouts) { fail Fault.longer_run_is_cheaper }
   printed = count_printed(layouts, job.cards.size)
   for card, needed in demand.needed {
     if printed[card] < needed { fail Fault.card_is_short }

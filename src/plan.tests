@@ -49,3 +49,9 @@ test "a run that the printer doesn't take is refused" {
     stocks: [stock, job.stocks[1]],
   }) fails :unprintable_layout
 }
+
+test "a run that would cost less if it were longer is refused" {
+  job = Job { ..small_job(), stocks: [linen_with_breaks(), small_job().stocks[1]] }
+  expect checked([Layout { ..base, run: 1600 }, foil], job) succeeds
+  expect checked([Layout { ..base, run: 1601 }, foil], job) fails :longer_run_is_cheaper
+}

@@ -7,8 +7,9 @@ import ./choice {
 import ./demand { Demand, is_within_limits }
 import ./draft { Draft }
 import ./job { Job, Stock }
-import ./pattern { Need, Pattern, Press, total_run }
+import ./pattern { Need, Pattern, total_run }
 import ./plan { Layout, Plan }
+import ./pricing { Pricing }
 import ./quote { Cost, plates_cost, run_cost }
 import ./search { search }
 
@@ -35,7 +36,7 @@ pub type Outcome { pub readonly plan: Plan, pub readonly candidates: List<List<C
 type Batch {
   stock: Size,
   terms: Stock,
-  press: Press,
+  pricing: Pricing,
   cards: List<Size>,
   copies: List<Int>,
   needs: List<Need>,
@@ -51,10 +52,8 @@ fn Batch.of(job: Job, demand: Demand, stock: Size, listed: [Size]) -> Batch {
     cards.push(index)
   }
 
-  minimum_run = terms.minimum_run.ceil_div(terms.run_step)
-  press = Press { positions: terms.grid.positions(), minimum_run }
   copies = cards.map(card => Int(job.cards[card].copies))
-  Batch { stock, terms, press, cards, copies, needs }
+  Batch { stock, terms, pricing: Pricing(terms), cards, copies, needs }
 }
 
 // The cards go in the order of the deck lists, so that the piles of one deck lie together.
@@ -94,7 +93,7 @@ fn Batch.plain_way(self) -> List<Pattern>? {
     shares.grow_by(copies, Need { card, count: @needs[card].count.ceil_div(copies) })
   }
 
-  Draft(@needs, @press.fewest_layouts(shares)).tidied(@press)
+  Draft(@needs, @pricing.press.fewest_layouts(shares)).tidied(@pricing.press)
 }
 
 // Returns the best that was found for each number of layouts, with the fewest first. A way with
@@ -104,7 +103,7 @@ fn Batch.ways_to_print(self, effort: Effort) -> List<List<Pattern>> {
 
   searches = parallel.map(seeds, seed => {
     search(
-      @press,
+      @pricing.press,
       @needs,
       effort * steps_per_effort,
       seed,
@@ -114,6 +113,7 @@ fn Batch.ways_to_print(self, effort: Effort) -> List<List<Pattern>> {
 
   var found = searches.flat_map(each_search => each_search)
   if @plain_way() is some(way) { found.push(way) }
+  if @terms.has_savings() { found = found.map(way => @pricing.settled(@needs, way)) }
 
   found.sort_by(way => (way.size, @candidate(way).rank(@terms)))
   found.dedup_by(way => way.size)

@@ -65,8 +65,8 @@ test "every way that's compared could be printed, and leaves no card short" (gam
   job = job_file.parse(game.scaled_down().file())
   for stock, cards in job.cards_by_stock() {
     batch = Batch.of(job, Demand.of(job), stock, cards)
-    expect batch.ways_to_print(1).all(way => covers(batch.press, batch.needs, way))
-    expect batch.plain_way() is some(plain) and covers(batch.press, batch.needs, plain)
+    expect batch.ways_to_print(1).all(way => covers(batch.pricing.press, batch.needs, way))
+    expect batch.plain_way() is some(plain) and covers(batch.pricing.press, batch.needs, plain)
   }
 }
 

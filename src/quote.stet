@@ -35,3 +35,48 @@ pub fn plates_cost(stock: Stock, layout_count: Int) -> Cost {
 
   i128(layout_count) * stock.plate_price.units
 }
+
+// No run that the printer takes, from `shortest` up, costs less than this one.
+pub spec fn is_cheapest_from(stock: Stock, run: Int, shortest: Int) -> Bool {
+  every other: Int {
+    if other >= shortest and other % stock.run_step == 0 {
+      quoted_run(stock, run) <= quoted_run(stock, other)
+    }
+  }
+}
+
+// `bargains` has the cheapest run that reaches each break, so that nothing has to try every break.
+pub type Quote { pub readonly stock: Stock, pub readonly bargains: List<Int> }
+  claim @bargains.size == @stock.breaks.size and every at in 0..@bargains.size {
+    is_bargain(@stock, @bargains[at], @stock.breaks[at].length)
+  }
+
+spec fn is_bargain(stock: Stock, run: Int, shortest: Int) -> Bool {
+  run >= shortest and run % stock.run_step == 0 and is_cheapest_from(stock, run, shortest)
+}
+
+// It reads only the bargains of the breaks that the run doesn't reach.
+fn run_or_bargain(stock: Stock, bargains: [Int], run: Int) -> Int {
+  longer = bargains.get(breaks_reached(stock, run)) else return run
+  if run_cost(stock, longer) < run_cost(stock, run) { longer } else { run }
+}
+
+pub fn Quote.new(stock: Stock) -> Quote {
+  claim result.stock == stock
+
+  var bargains = List.filled(stock.breaks.size, 0)
+  for at, one in reverse stock.breaks {
+    bargains[at] = run_or_bargain(stock, bargains, one.length.round_up(stock.run_step))
+  }
+
+  Quote { stock, bargains }
+}
+
+// Returns the cheapest run that's at least this long. A tie goes to the shorter one.
+pub fn Quote.cheapest_run(self, run: Int) -> Int {
+  require run >= 0, run % @stock.run_step == 0
+  claim is_bargain(@stock, result, run)
+  claim (result == run) == is_cheapest_from(@stock, run, run)
+
+  run_or_bargain(@stock, @bargains, run)
+}
