@@ -33,7 +33,15 @@ fn piles_in(words: [Text]) -> List<Text> {
 data Pile { card: Int, size: Int }
 
 // What has come of one stock so far.
-data Tally { layouts: Int = 0, sheets: Int = 0, needed: Int = 0, surplus: Int = 0, cost: Int = 0 }
+data Tally {
+  layouts: Int = 0,
+  sheets: Int = 0,
+  needed: Int = 0,
+  surplus: Int = 0,
+  cost: Int = 0,
+  printing: Int = 0,
+  runs: Map<Int, Int> = Map(),  // by the number of the layout
+}
 
 type Audit {
   game: Game,
@@ -59,6 +67,12 @@ fn Audit.print_layout(edit self, paragraphs: [Str]) {
   (columns, rows) = (terms.sheet.columns, terms.sheet.rows)
   expect layout == 1 + @tallies.sum(tally => tally.layouts)
   expect run >= (terms.minimum else 1) and run % (terms.step else 1) == 0
+  printing = run * terms.price_at(run)
+  for (length, _) in terms.breaks() {
+    longer = max(length, run).round_up(terms.step else 1)
+    expect longer * terms.price_at(longer) >= printing
+  }
+
   expect paragraphs[0].contains("Paper: paper{stock}. Finish: finish{stock}.")
   expect paragraphs[0].contains(if terms.tumbles { "top to bottom" } else { "left to right" })
   expect paragraphs[0].contains("upside down") == terms.tumbles
@@ -108,7 +122,9 @@ fn Audit.print_layout(edit self, paragraphs: [Str]) {
   edit tally = @tallies[stock]
   tally.layouts += 1
   tally.sheets += run
-  tally.cost += terms.plate_price + run * terms.sheet_price
+  tally.runs[layout] = run
+  tally.printing += printing
+  tally.cost += terms.plate_price + printing
 }
 
 // Gathers a card's piles, from a line like "#1 c0 3 330 332 2 layout 1: A1; layout 2: B1".
@@ -163,13 +179,52 @@ fn Audit.check_choice(self, paragraph: Str) {
   (terms, tally, rows) = (@game.stocks[stock], @tallies[stock], lines[2..])
   [chosen] = rows.filter(row => row.has("chosen")) else panic("exactly one is chosen")
   expect number(chosen[0]) == tally.layouts and number(chosen[1]) == tally.sheets
+  expect amount(chosen[3]) == tally.printing and amount(chosen[4]) == tally.cost
   for at, row in rows {
     (layouts, sheets) = (number(row[0]), number(row[1]))
-    (plates, printing) = (layouts * terms.plate_price, sheets * terms.sheet_price)
+    (plates, printing) = (layouts * terms.plate_price, amount(row[3]))
+    expect sheets * terms.price_at(sheets) <= printing <= sheets * terms.sheet_price
     expect row[2..5].map(word => amount(word)) == [plates, printing, plates + printing]
     expect (plates + printing, layouts) >= (tally.cost, tally.layouts)
-    expect rows[..at].all(above => number(above[0]) < layouts and number(above[1]) > sheets)
+    expect rows[..at].all(above => number(above[0]) < layouts)
+    if terms.has_savings() {
+      expect rows[..at].all(above => amount(above[3]) > printing)
+        or rows[..at].all(above => amount(above[4]) > plates + printing)
+    } else {
+      expect rows[..at].all(above => number(above[1]) > sheets)
+    }
   }
+}
+
+// Its rows are like "Layout 1 sheets 1,200 0.375 450.00".
+fn Audit.check_bill(self, stock: Int, paragraph: Str) {
+  (terms, tally, lines) = (@game.stocks[stock], @tallies[stock], words_of(paragraph))
+  var items: List<(Text, Int, Int)> = [("Plates", tally.layouts, terms.plate_price)]
+  for layout, run in tally.runs {
+    items.push(("Layout {layout} sheets", run, terms.price_at(run)))
+  }
+
+  expect lines[0] == ["BILL", "for", "s{stock}"] and lines.size == items.size + 3
+  for at, (name, count, price) in items {
+    line = lines[at + 2]
+    expect line[..line.size - 3].join(" ") == name
+    [shown_count, shown_price, cost] = line.last_items(3) else panic("a column is missing")
+    expect (number(shown_count), amount(shown_price), amount(cost)) == (count, price, count * price)
+  }
+
+  expect lines[lines.size - 1] is ["Total", total] and amount(total) == tally.cost
+}
+
+// The bills come together, between the comparisons and the layouts.
+fn Audit.check_bills(self, paragraphs: [Str]) {
+  var at = 1 + paragraphs.count(paragraph => paragraph.starts_with("BEST FOUND"))
+  for stock, tally in @tallies {
+    if tally.layouts == 0 or not @game.stocks[stock].has_savings() { continue }
+    @check_bill(stock, paragraphs[at])
+    at += 1
+  }
+
+  expect not paragraphs[at..].any(paragraph => paragraph.starts_with("BILL"))
 }
 
 fn check_summary_row(row: [Text], name: Str, tallies: [Tally]) {
@@ -207,6 +262,7 @@ pub fn audit(game: Game, output: Str) {
   for stock, tally in state.tallies { expect tally.cost <= game.plain_cost(stock) }
 
   state.check_summary(paragraphs[0])
+  state.check_bills(paragraphs)
   for paragraph in paragraphs {
     if paragraph.starts_with("BEST FOUND") { state.check_choice(paragraph) }
   }

@@ -15,6 +15,11 @@ type Spoilage = Int where 0 <= it <= 100_00
 // A larger sheet takes too long to search in a test, and is left to test/large.sh.
 pub data Sheet { columns: Extent, rows: Extent } where columns * rows <= 120
 
+// A price break, which comes `gap` sheets after the one before and takes a share off its price.
+pub data Discount { gap: Gap, percent: Percent }
+type Gap = Int where 1 <= it <= 5000
+type Percent = Int where 0 <= it <= 100
+
 pub data Terms {
   sheet: Sheet,
   tumbles: Bool,
@@ -22,6 +27,25 @@ pub data Terms {
   sheet_price: SheetPrice,
   minimum: Run?,
   step: Run?,
+  discounts: List<Discount> = [],
+}
+
+pub fn Terms.has_savings(self) -> Bool { not @discounts.is_empty() }
+
+// The length and the price of each break.
+pub fn Terms.breaks(self) -> List<(Int, Int)> {
+  var length = 1, price = Int(@sheet_price), breaks = List<(Int, Int)>()
+  for discount in @discounts {
+    length += discount.gap
+    price -= price * discount.percent / 100
+    breaks.push((length, price))
+  }
+
+  breaks
+}
+
+pub fn Terms.price_at(self, run: Int) -> Int {
+  @breaks().filter(((length, _)) => length <= run).max()?.1 else @sheet_price
 }
 
 // Two of these differ only in case, which makes them different backs.
@@ -68,6 +92,10 @@ fn Terms.scaled_down(self) -> Terms {
     sheet_price: @sheet_price % 5 * 1_0000,
     minimum: one_to_four(@minimum else 1),
     step: one_to_four(@step else 1),
+    discounts: @discounts.map(one => Discount {
+      gap: 1 + one.gap % 100,
+      percent: one.percent % 3 * 25,
+    }),
   }
 }
 
@@ -79,6 +107,12 @@ pub fn Game.scaled_down(self) -> Game {
     decks: @decks.map(deck => DeckList { ..deck, spares: (deck.spares else 0) % 101 }),
     tiers: @tiers.map(tier => Tier { ..tier, backers: tier.backers % 101 }),
   }
+}
+
+pub fn Game.without_savings(self) -> Game {
+  var game = copy self
+  for edit terms in game.stocks { terms.discounts = [] }
+  game
 }
 
 // Draws four decks that each fill a sheet, at ordinary prices. The plain plan is then hard to beat.
@@ -126,6 +160,10 @@ fn Terms.section(self, index: Int) -> Text {
     plate price = {decimal(@plate_price, 4)}
     sheet price = {decimal(@sheet_price, 4)}\n
     """
+  for (length, price) in reverse @breaks() {
+    section.add("sheet price from {length} = {decimal(price, 4)}\n")
+  }
+
   if @minimum is some(run) { section.add("minimum run = {run}\n") }
   if @step is some(run) { section.add("run step = {run}\n") }
   section
@@ -212,7 +250,7 @@ pub fn Game.plain_cost(self, stock: Int) -> Int {
   for position, quantity in quantities.sorted().reversed() {
     if position % (terms.sheet.columns * terms.sheet.rows) != 0 { continue }
     run = max(quantity, terms.minimum else 1).round_up(terms.step else 1)
-    cost += terms.plate_price + run * terms.sheet_price
+    cost += terms.plate_price + run * terms.price_at(run)
   }
 
   cost

@@ -7,6 +7,7 @@ import ./samples { small_job_file }
 const small_plan: Str = embed "../test/small_plan.txt"
 const real_names: Str = embed "../test/real_names.txt"
 const real_names_plan: Str = embed "../test/real_names_plan.txt"
+const quotes = embed "../test/quotes/"
 
 fn with_tool(scene: fn()) {
   scenarios.run(main, autostart: false, files: [("job.txt", small_job_file)], scene)
@@ -94,6 +95,19 @@ test "real names that only come near to a slip are printed in full" with scenari
   })
 }
 
+fn quote_file(name: Str) -> Text {
+  (quotes.first_where(file => file.0 == "{name}.txt")
+    else panic("there's no {name}")).1.utf8_lossy()
+}
+
+test "a job with a real quote gets its plan and its bill" with scenarios {
+  name = each("longer_run", "fewer_layouts")
+  with_tool(() => {
+    expect run_command("", input: quote_file(name))
+      == CommandResult { stdout: quote_file("{name}_plan") }
+  })
+}
+
 test "a missing file or a wrong option exits with 2" with scenarios {
   with_tool(() => {
     expect run_command("x")
@@ -122,10 +136,22 @@ fn plan_and_audit(game: Game) {
 
 test "following the printed plan gives every backer the right cards" (game: Game) with scenarios {
   set_time_limit(120s)
-  plan_and_audit(game)
+  plan_and_audit(game.without_savings())
 }
 
 test "following the plan works for many small games" (game: Game) with scenarios {
+  set_time_limit(120s)
+  plan_and_audit(game.scaled_down().without_savings())
+}
+
+test "following a plan from a real quote gives the right cards, at the price on the bill" (
+  game: Game,
+) with scenarios {
+  set_time_limit(120s)
+  plan_and_audit(game)
+}
+
+test "following a plan from a real quote works for many small games" (game: Game) with scenarios {
   set_time_limit(120s)
   plan_and_audit(game.scaled_down())
 }

@@ -32,6 +32,12 @@ pub type Outcome { pub readonly plan: Plan, pub readonly candidates: List<List<C
       and choice_is_printed(@candidates[stock], @plan.layouts, stock, @plan.job.stocks[stock])
   }
 
+// The way that a stock is printed. It has to have some layouts.
+pub fn Outcome.chosen(self, stock: Size) -> Candidate {
+  @candidates[stock].first_where(one => one.is_chosen)
+    else panic("nothing is printed on this stock")
+}
+
 // The cards to print on one stock. Each Need's card is an index into `cards` and `copies`.
 type Batch {
   stock: Size,

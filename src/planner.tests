@@ -62,7 +62,7 @@ test "decks that each fill a sheet cost no more than a layout for each deck" {
 // A run checks only the way that's chosen, but the creator is shown the price of each.
 test "every way that's compared could be printed, and leaves no card short" (game: Game) {
   set_time_limit(120s)
-  job = job_file.parse(game.scaled_down().file())
+  job = job_file.parse(each(game.without_savings(), game).scaled_down().file())
   for stock, cards in job.cards_by_stock() {
     batch = Batch.of(job, Demand.of(job), stock, cards)
     expect batch.ways_to_print(1).all(way => covers(batch.pricing.press, batch.needs, way))

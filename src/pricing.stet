@@ -21,7 +21,7 @@ pub fn Pricing.lengthened(self, run: Int) -> Int {
 // making only surplus, or let another run be shorter, so it goes on until nothing changes.
 pub fn Pricing.settled(self, needs: [Need], take way: List<Pattern>) -> List<Pattern> {
   loop {
-    next = Draft(needs, way).tidied_with(@press, run => @lengthened(run))
+    next = Draft(needs, copy way).tidied_with(@press, run => @lengthened(run))
     if next == way { return way }
     way = next
   }

@@ -2,10 +2,10 @@
 import unicode { Align, format_table }
 import ./choice { Candidate, layouts_on, sheets_on }
 import ./codes { Drawing, back_codes, card_code, tell_backs_apart }
-import ./job { Stock }
+import ./job { Price, Stock }
 import ./plan { Plan }
 import ./planner { Outcome }
-import ./quote { Cost, plates_cost, run_cost }
+import ./quote { Cost, plates_cost, sheet_price }
 import ./sheet { Turn, row_name }
 import ./sorting
 
@@ -19,7 +19,8 @@ fn indented(lines: Str) -> Text { lines.lines().map(line => "  {line}\n").join("
 
 fn card_label(plan: Plan, card: Size) -> Text { "{card_code(card)} {plan.job.cards[card].name}" }
 
-fn summary(plan: Plan) -> Text {
+fn summary(outcome: Outcome) -> Text {
+  plan = outcome.plan
   var rows: List<List<Text>> = [["Stock", "Layouts", "Sheets", "Needed", "Surplus", "Cost"]]
   var totals = [0; 4]
   cards_by_stock = plan.job.cards_by_stock()
@@ -30,8 +31,7 @@ fn summary(plan: Plan) -> Text {
     surplus = cards_by_stock[index].sum(card => plan.surplus(card))
     counts = [runs.size, runs.sum(), needed, surplus]
     for column, count in counts { totals[column] += count }
-    cost = plates_cost(stock, runs.size) + runs.sum(run => run_cost(stock, run))
-    rows.push(summary_row(stock.name, counts, cost))
+    rows.push(summary_row(stock.name, counts, outcome.chosen(index).cost(stock)))
   }
 
   rows.push(summary_row("Total", totals, plan.cost()))
@@ -78,6 +78,26 @@ fn comparison(outcome: Outcome, index: Size) -> Text {
   var rows: List<List<Text>> = [["Layouts", "Sheets", "Plates", "Printing", "Cost"]]
   rows.append(comparison_rows(outcome, index))
   "BEST FOUND for {stock.name}\n" + indented(format_table(rows, List.filled(5, Align.right)))
+}
+
+fn bill_row(item: Str, count: Int, price: Price) -> List<Text> {
+  [item, count.with_commas(), money(price.units), money(i128(count) * price.units)]
+}
+
+// `layouts` has the indexes of the stock's layouts.
+fn bill(outcome: Outcome, index: Size, layouts: [Size]) -> Text {
+  plan = outcome.plan
+  chosen = outcome.chosen(index)
+  stock = plan.job.stocks[index]
+  var rows: List<List<Text>> = [["Item", "Count", "Price", "Cost"]]
+  rows.push(bill_row("Plates", layouts.size, stock.plate_price))
+  for layout in layouts {
+    run = plan.layouts[layout].run
+    rows.push(bill_row("Layout {layout + 1} sheets", run, sheet_price(stock, run)))
+  }
+
+  rows.push(["Total", "", "", money(chosen.cost(stock))])
+  "BILL for {stock.name}\n" + indented(format_table(rows, [:left, :right, :right, :right]))
 }
 
 table turning_instructions(turn: Turn) -> Str {
@@ -161,9 +181,14 @@ fn deck_section(plan: Plan, deck: Size, cards: [Size], sources: [List<Text>]) ->
 pub fn write(outcome: Outcome) -> Text {
   plan = outcome.plan
   backs = back_codes(plan.job.cards)
-  var parts: List<Text> = [summary(plan)]
+  var parts: List<Text> = [summary(outcome)]
   for stock, candidates in outcome.candidates {
     if candidates.size > 1 { parts.push(comparison(outcome, stock)) }
+  }
+
+  indexes = List.filled_by(plan.layouts.size, index => Size(index))
+  for stock, layouts in indexes.group_by(index => plan.layouts[index].stock) {
+    if plan.job.stocks[stock].has_savings() { parts.push(bill(outcome, stock, layouts)) }
   }
 
   for index in 0..plan.layouts.size { parts.push(layout_section(plan, index, backs)) }
