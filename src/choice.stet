@@ -1,20 +1,26 @@
 // Chooses among the ways to print one stock's cards, and says what makes a choice right.
 import ./job { Stock }
-import ./plan { Layout }
-import ./quote { Cost, plates_cost, quoted_run }
+import ./plan { BackPlate, Layout }
+import ./quote { Cost, plates_cost, quoted_back_plate, quoted_run }
 
 // One way to print a stock's cards, which the report compares with the others. `printing` is what
 // its sheets cost.
-pub data Candidate { layout_count: Int, sheets: Int, printing: Cost, is_chosen: Bool }
+pub data Candidate {
+  layout_count: Int,
+  back_plates: Int = 0,
+  sheets: Int,
+  printing: Cost,
+  is_chosen: Bool,
+}
 
 spec fn Candidate.price(self, stock: Stock) -> Int {
-  @layout_count * stock.plate_price.units + @printing
+  @layout_count * stock.plate_price.units + @back_plates * quoted_back_plate(stock) + @printing
 }
 
 pub fn Candidate.cost(self, stock: Stock) -> Cost {
   claim result == @price(stock)
 
-  plates_cost(stock, @layout_count) + @printing
+  plates_cost(stock, @layout_count, @back_plates) + @printing
 }
 
 // The better of two candidates has the lower rank.
@@ -71,6 +77,20 @@ pub spec fn choice_is_printed(
         and one.sheets == sheets_on(layouts, stock)
         and one.printing == printing_on(layouts, stock, terms)
     }
+  }
+}
+
+pub spec fn plates_on(plates: [BackPlate], stock: Int) -> Int {
+  plates.count(plate => plate.stock == stock)
+}
+
+pub spec fn chosen_plates_are_made(
+  candidates: [Candidate],
+  plates: [BackPlate],
+  stock: Int,
+) -> Bool {
+  every one in candidates {
+    if one.is_chosen { one.back_plates == plates_on(plates, stock) }
   }
 }
 

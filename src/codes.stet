@@ -64,14 +64,21 @@ pub fn Drawing.of(plan: Plan, index: Size, backs: [Text]) -> Drawing {
   claim result.front.size == grid.rows and every row in result.front { row.size == grid.columns }
   claim result.back.size == grid.rows and every row in result.back { row.size == grid.columns }
 
-  // Behind a card's code is the code of its own back, and behind a blank is a blank.
+  // Behind a card's code is the code of its own back. Behind a blank is a blank, or else what
+  // the layout's back plate has there.
   claim every row in 0..grid.rows, column in 0..grid.columns, back_row in 0..grid.rows, back_column in 0..grid.columns {
     if grid.is_same_paper(stock.turn, row, column, back_row, back_column) {
       if layout.cards.get(row * grid.columns + column) is some(card) {
         result.front[row][column] == card_code(card)
           and result.back[back_row][back_column] == backs[card]
       } else {
-        result.front[row][column] == blank and result.back[back_row][back_column] == blank
+        result.front[row][column] == blank
+          and result.back[back_row][back_column]
+            == if plan.behind(layout, row * grid.columns + column) is some(other) {
+              backs[other]
+            } else {
+              blank
+            }
       }
     }
   }

@@ -24,7 +24,8 @@ pub data Stock {
   finish: Text,
   grid: Grid,
   turn: Turn,
-  plate_price: Price,  // for both sides of one layout
+  plate_price: Price,  // for one layout's front, and its back too unless that has its own price
+  back_plate_price: Price? = none,
   sheet_price: Price,
   breaks: Breaks = [],
   minimum_run: PositiveCount = 1,
@@ -32,7 +33,7 @@ pub data Stock {
 }
 
 // Whether the cost depends on more than the numbers of layouts and of sheets.
-pub fn Stock.has_savings(self) -> Bool { not @breaks.is_empty() }
+pub fn Stock.has_savings(self) -> Bool { not @breaks.is_empty() or @back_plate_price is not none }
 
 pub data Deck { name: Text, spares: Count = 0 }
 

@@ -129,6 +129,23 @@ fn read_breaks(settings: Settings, sheet_price: Price) -> Breaks {
   breaks
 }
 
+// Returns what each layout pays, and the price of a back plate if that's separate.
+fn read_plate_prices(form: Form) -> (Price, Price?) {
+  if form.optional("front plate price") is none and form.optional("back plate price") is none {
+    return (price(form.required("plate price")), none)
+  }
+
+  if form.optional("plate price") is some(both) {
+    fail Mistake {
+      line: both.line,
+      message: "'plate price' is for both sides, so it can't go with a front or back plate price",
+    }
+  }
+
+  (front, back) = (form.required("front plate price"), form.required("back plate price"))
+  (price(front), price(back))
+}
+
 fn read_stock(section: Section) -> Stock {
   if section.items.first() is some(item) {
     fail Mistake { line: item.line, message: "this belongs under a [deck] or a [pledge] heading" }
@@ -141,20 +158,28 @@ fn read_stock(section: Section) -> Stock {
     "rows",
     "turn",
     "plate price",
+    "front plate price",
+    "back plate price",
     "sheet price",
     break_key,
     "minimum run",
     "run step",
   ])
+  (paper, finish) = (form.required("paper").value, form.required("finish").value)
+  grid = Grid { columns: extent(form.required("columns")), rows: extent(form.required("rows")) }
+  way_to_turn = turn(form.required("turn"))
+  (plate_price, back_plate_price) = read_plate_prices(form)
+  sheet_price = price(form.required("sheet price"))
   Stock {
     name: section.name,
-    paper: form.required("paper").value,
-    finish: form.required("finish").value,
-    grid: Grid { columns: extent(form.required("columns")), rows: extent(form.required("rows")) },
-    turn: turn(form.required("turn")),
-    plate_price: price(form.required("plate price")),
-    sheet_price: price(form.required("sheet price")),
-    breaks: read_breaks(section.settings, price(form.required("sheet price"))),
+    paper,
+    finish,
+    grid,
+    turn: way_to_turn,
+    plate_price,
+    back_plate_price,
+    sheet_price,
+    breaks: read_breaks(section.settings, sheet_price),
     minimum_run: if form.optional("minimum run") is some(given) {
       positive_count(given)
     } else {

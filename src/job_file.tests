@@ -1,5 +1,5 @@
 import ./games { Game }
-import ./samples { linen_with_breaks, small_job, small_job_file }
+import ./samples { linen_with_back_plates, linen_with_breaks, small_job, small_job_file }
 
 // The message for the sample file, once `before` has been changed to `after`.
 fn mistake(before: Str, after: Str) -> Text {
@@ -50,6 +50,24 @@ test "a break that raises the price is refused at its own line" {
     == "line 11: a sheet can't cost more in a run of 500 than in a run of 499"
   expect mistake_in_breaks("sheet price from 2000 = 0.45\nsheet price from 1000 = 0.4")
     == "line 11: a sheet can't cost more in a run of 2000 than in a run of 1999"
+}
+
+test "the front and back plates may each have a price" {
+  file =
+    small_job_file.replace("plate price = 100", "back plate price = 40\nfront plate price = 60")
+  expect parse(file).stocks[0] == linen_with_back_plates()
+}
+
+test "a plate price for one side can't go with the one for both" {
+  (front, back) = ("front plate price = 60\n", "back plate price = 40\n")
+  expect mistake("plate price", each("\n" + front, "\n" + back, front + back) + "plate price")
+    == "line 11: 'plate price' is for both sides, so it can't go with a front or back plate price"
+}
+
+test "a plate price for one side needs the other" {
+  (given, missing) = each(("front", "back"), ("back", "front"))
+  expect mistake("plate price", "{given} plate price")
+    == "line 3: the stock Linen needs a setting for '{missing} plate price'"
 }
 
 test "a missing or misspelled setting is refused" {

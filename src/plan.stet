@@ -2,14 +2,26 @@
 // decides whether they keep the rules, so nothing here depends on how they were found.
 import ./demand { Demand, cards_required }
 import ./job { Job, Stock }
-import ./quote { Cost, Quote, is_cheapest_from, plates_cost, quoted_run, run_cost }
+import ./quote {
+  Cost, Quote, is_cheapest_from, plates_cost, quoted_back_plate, quoted_run, run_cost,
+}
 import ./sheet { Side }
 
 // `cards` has the index of the job's card in each position, in reading order. Any positions after
-// those are blank. `run` is how many copies of the sheet are printed.
-pub data Layout { stock: Size, run: Int, cards: List<Size> }
+// those are blank. `run` is how many copies of the sheet are printed. `back_plate` is an index into
+// the plan's back plates, or none if the stock has one price for both sides.
+pub data Layout { stock: Size, run: Int, cards: List<Size>, back_plate: Size? = none }
 
-pub type Fault = unprintable_layout | card_is_short | longer_run_is_cheaper
+// For each position of the front, in reading order, `backs` has a card whose back is printed behind
+// it. Any positions after those are blank.
+pub data BackPlate { stock: Size, backs: List<Size> }
+
+pub type Fault =
+  | unprintable_layout
+  | card_is_short
+  | longer_run_is_cheaper
+  | wrong_back_plate
+  | unused_back_plate
 
 pub spec fn printer_accepts(stock: Stock, layout: Layout) -> Bool {
   layout.cards.size <= stock.grid.columns * stock.grid.rows
@@ -41,17 +53,39 @@ pub spec fn no_longer_run_is_cheaper(job: Job, layouts: [Layout]) -> Bool {
   }
 }
 
+// The plate is for the layout's stock, and has each card's own back behind it.
+pub spec fn BackPlate.serves(self, job: Job, layout: Layout) -> Bool {
+  @stock == layout.stock and every position, card in layout.cards {
+    position < @backs.size and job.cards.get(@backs[position])?.back == job.cards.get(card)?.back
+  }
+}
+
+pub spec fn has_right_plate(job: Job, layout: Layout, plates: [BackPlate]) -> Bool {
+  is_separate = job.stocks.get(layout.stock)?.back_plate_price is not none
+  plate = layout.back_plate else return not is_separate
+  is_separate and plate < plates.size and plates[plate].serves(job, layout)
+}
+
+pub spec fn uses_every_plate(layouts: [Layout], plate_count: Int) -> Bool {
+  every plate in 0..plate_count {
+    any layout in layouts { layout.back_plate is some(used) and used == plate }
+  }
+}
+
 // `printed` has an item for each of the job's cards.
 pub type Plan {
   pub readonly job: Job,
   pub readonly demand: Demand,
   pub readonly layouts: List<Layout>,
+  pub readonly back_plates: List<BackPlate>,
   pub readonly printed: List<Int>,
 }
   claim @demand.is_for(@job)
   claim every layout in @layouts { is_printable(@job, layout) }
   claim covers_demand(@job, @layouts)
   claim no_longer_run_is_cheaper(@job, @layouts)
+  claim every layout in @layouts { has_right_plate(@job, layout, @back_plates) }
+  claim uses_every_plate(@layouts, @back_plates.size)
   claim @printed.size == @job.cards.size
     and every card in 0..@printed.size { @printed[card] == cards_printed(@layouts, card) }
 
@@ -71,6 +105,34 @@ fn has_cheapest_runs(job: Job, layouts: [Layout]) -> Bool {
 
   quotes = job.stocks.map(stock => Quote(stock))
   layouts.all(layout => quotes[layout.stock].cheapest_run(layout.run) == layout.run)
+}
+
+fn plate_is_right(job: Job, layout: Layout, plates: [BackPlate]) -> Bool {
+  proved require is_printable(job, layout)
+  claim result == has_right_plate(job, layout, plates)
+
+  is_separate = job.stocks[layout.stock].back_plate_price is not none
+  index = layout.back_plate else return not is_separate
+  plate = plates.get(index) else return false
+  if not is_separate or plate.stock != layout.stock { return false }
+
+  for position, card in layout.cards {
+    behind = plate.backs.get(position) else return false
+    if behind >= job.cards.size or job.cards[behind].back != job.cards[card].back { return false }
+  }
+
+  true
+}
+
+fn all_plates_are_used(layouts: [Layout], plate_count: Size) -> Bool {
+  claim result == uses_every_plate(layouts, plate_count)
+
+  var is_used = List.filled(plate_count, false)
+  for layout in layouts {
+    if layout.back_plate is some(plate) { is_used[plate] = true }
+  }
+
+  not is_used.has(false)
 }
 
 fn count_printed(layouts: [Layout], card_count: Size) -> List<Int> {
@@ -93,22 +155,39 @@ fn count_printed(layouts: [Layout], card_count: Size) -> List<Int> {
   printed
 }
 
-pub fn Plan.checked(take job: Job, take demand: Demand, take layouts: List<Layout>) -> Plan {
+pub fn Plan.checked(
+  take job: Job,
+  take demand: Demand,
+  take layouts: List<Layout>,
+  take back_plates: List<BackPlate> = [],
+) -> Plan {
   proved require demand.is_for(job)
-  claim if succeeds { result.job == old job and result.layouts == old layouts }
+  claim if succeeds {
+    result.job == old job
+      and result.layouts == old layouts
+      and result.back_plates == old back_plates
+  }
+
   claim succeeds
     == ((every layout in old layouts { is_printable(old job, layout) })
       and covers_demand(old job, old layouts)
-      and no_longer_run_is_cheaper(old job, old layouts))
+      and no_longer_run_is_cheaper(old job, old layouts)
+      and (every layout in old layouts { has_right_plate(old job, layout, old back_plates) })
+      and uses_every_plate(old layouts, (old back_plates).size))
 
   if not layouts.all(layout => can_print(job, layout)) { fail Fault.unprintable_layout }
   if not has_cheapest_runs(job, layouts) { fail Fault.longer_run_is_cheaper }
+  if not layouts.all(layout => plate_is_right(job, layout, back_plates)) {
+    fail Fault.wrong_back_plate
+  }
+
+  if not all_plates_are_used(layouts, back_plates.size) { fail Fault.unused_back_plate }
   printed = count_printed(layouts, job.cards.size)
   for card, needed in demand.needed {
     if printed[card] < needed { fail Fault.card_is_short }
   }
 
-  Plan { job, demand, layouts, printed }
+  Plan { job, demand, layouts, back_plates, printed }
 }
 
 pub fn Plan.surplus(self, card: Size) -> Int {
@@ -117,6 +196,12 @@ pub fn Plan.surplus(self, card: Size) -> Int {
   claim result >= 0
 
   @printed[card] - @demand.needed[card]
+}
+
+// A card whose back is printed behind a position of the front.
+pub spec fn Plan.behind(self, layout: Layout, position: Int) -> Size? {
+  plate = layout.back_plate else return layout.cards.get(position)
+  (try @back_plates.get(plate)).backs.get(position)
 }
 
 // Returns the front and the back of a layout.
@@ -131,18 +216,18 @@ pub fn Plan.sides(self, index: Size) -> (Side, Side) {
     result.0[row][column] == shown.cards.get(row * grid.columns + column)
   }
 
-  // The back is for the way that this stock is turned.
+  // The back is the layout's plate, for the way that this stock is turned.
   claim every row in 0..grid.rows, column in 0..grid.columns, back_row in 0..grid.rows, back_column in 0..grid.columns {
     if grid.is_same_paper(@job.stocks[shown.stock].turn, row, column, back_row, back_column) {
-      result.1[back_row][back_column] == result.0[row][column]
+      result.1[back_row][back_column] == @behind(shown, row * grid.columns + column)
     }
   }
 
   layout = @layouts[index]
   stock = @job.stocks[layout.stock]
   front = stock.grid.front(layout.cards)
-  back = stock.grid.back(stock.turn, front)
-  (front, back)
+  behind = if layout.back_plate is some(plate) { @back_plates[plate].backs } else { layout.cards }
+  (front, stock.grid.back(stock.turn, stock.grid.front(behind)))
 }
 
 // No card gets the wrong paper or finish, so two that need different ones never share a sheet.
@@ -162,14 +247,24 @@ spec fn bill(job: Job, layouts: [Layout]) -> Int {
   })
 }
 
+spec fn back_plate_bill(job: Job, plates: [BackPlate]) -> Int {
+  plates.sum(plate => if job.stocks.get(plate.stock) is some(stock) {
+    quoted_back_plate(stock)
+  } else {
+    0
+  })
+}
+
 pub fn Plan.cost(self) -> Cost {
-  claim result == bill(@job, @layouts)
+  claim result == bill(@job, @layouts) + back_plate_bill(@job, @back_plates)
 
   var total: Cost = 0
   for layout in @layouts {
     stock = @job.stocks[layout.stock]
-    total += plates_cost(stock, 1) + run_cost(stock, layout.run)
+    total += plates_cost(stock, 1, 0) + run_cost(stock, layout.run)
   }
+
+  for plate in @back_plates { total += plates_cost(@job.stocks[plate.stock], 0, 1) }
 
   total
 }

@@ -1,4 +1,4 @@
-import ./samples { linen_with_breaks, small_job }
+import ./samples { linen_with_back_plates, linen_with_breaks, small_job }
 
 const base = Layout { stock: 0, run: 110, cards: [0, 0, 0, 1] }
 const foil = Layout { stock: 1, run: 10, cards: [2, 2, 2, 2, 2, 2] }
@@ -54,4 +54,36 @@ test "a run that would cost less if it were longer is refused" {
   job = Job { ..small_job(), stocks: [linen_with_breaks(), small_job().stocks[1]] }
   expect checked([Layout { ..base, run: 1600 }, foil], job) succeeds
   expect checked([Layout { ..base, run: 1601 }, foil], job) fails :longer_run_is_cheaper
+}
+
+const base_plate = BackPlate { stock: 0, backs: [0, 0, 0, 1] }
+const foil_plate = BackPlate { stock: 1, backs: [2, 2, 2] }
+
+// Checks two linen layouts and a foil one, which use these plates.
+fn checked_on(used: [Size?], plates: List<BackPlate>) -> Plan {
+  job = Job { ..small_job(), stocks: [linen_with_back_plates(), linen_with_back_plates()] }
+  layouts: List<Layout> = [
+    Layout { ..base, back_plate: used[0] },
+    Layout { stock: 0, run: 10, cards: [0], back_plate: used[1] },
+    Layout { stock: 1, run: 20, cards: [2, 2, 2], back_plate: used[2] },
+  ]
+
+  Plan.checked(job, Demand.of(job), layouts, plates)
+}
+
+test "a back plate is paid for once, and is the back of each layout that uses it" {
+  plan = checked_on([0, 0, 1], [base_plate, foil_plate])
+  expect plan.cost() == 3 * 60_0000 + 2 * 40_0000 + 140 * 5000
+  expect plan.sides(each(0, 1)).1 == [[0, 0, 0], [none, none, 1]]
+}
+
+test "a plate that puts the wrong back or none behind a card is refused" {
+  wrong = BackPlate { stock: 0, backs: each([0, 0, 1, 0], [0, 0, 0], [0, 0, 0, 3]) }
+  expect checked_on([0, 0, 1], [wrong, foil_plate]) fails :wrong_back_plate
+  expect checked_on([0, each(none, 2), 1], [base_plate, foil_plate]) fails :wrong_back_plate
+}
+
+test "a plate that serves two stocks, or no layout, is refused" {
+  expect checked_on([0, 0, 0], [base_plate]) fails :wrong_back_plate
+  expect checked_on([0, 0, 2], [base_plate, base_plate, foil_plate]) fails :unused_back_plate
 }

@@ -1,14 +1,14 @@
 // Plans a whole job, one stock at a time.
 import parallel
 import ./choice {
-  Candidate, choice_is_printed, find_best, is_best_choice, layouts_on, other_stocks_are_ignored,
-  sheets_on,
+  Candidate, choice_is_printed, chosen_plates_are_made, find_best, is_best_choice, layouts_on,
+  other_stocks_are_ignored, sheets_on,
 }
 import ./demand { Demand, is_within_limits }
 import ./draft { Draft }
 import ./job { Job, Stock }
 import ./pattern { Need, Pattern, total_run }
-import ./plan { Layout, Plan }
+import ./plan { BackPlate, Layout, Plan }
 import ./pricing { Pricing }
 import ./quote { Cost, plates_cost, run_cost }
 import ./search { search }
@@ -30,6 +30,7 @@ pub type Outcome { pub readonly plan: Plan, pub readonly candidates: List<List<C
   claim @candidates.size == @plan.job.stocks.size and every stock in 0..@candidates.size {
     is_best_choice(@plan.job.stocks[stock], @candidates[stock])
       and choice_is_printed(@candidates[stock], @plan.layouts, stock, @plan.job.stocks[stock])
+      and chosen_plates_are_made(@candidates[stock], @plan.back_plates, stock)
   }
 
 // The way that a stock is printed. It has to have some layouts.
@@ -63,22 +64,35 @@ fn Batch.of(job: Job, demand: Demand, stock: Size, listed: [Size]) -> Batch {
 }
 
 // The cards go in the order of the deck lists, so that the piles of one deck lie together.
-fn Batch.layout(self, found: Pattern) -> Layout {
+fn Batch.layout(self, found: Pattern, plate: Size) -> Layout {
   cards = found.cards.map(card => @cards[card]).sorted()
-  Layout { stock: @stock, run: found.run * @terms.run_step, cards }
+  back_plate = @terms.back_plate_price.map(_ => plate)
+  Layout { stock: @stock, run: found.run * @terms.run_step, cards, back_plate }
 }
 
-fn Batch.layouts(self, way: [Pattern]) -> List<Layout> {
+fn Batch.layouts(self, way: [Pattern], first_plate: Size) -> List<Layout> {
   claim every layout in result { layout.stock == @stock }
   claim layouts_on(result, @stock) == way.size
   claim sheets_on(result, @stock) == way.sum(found => found.run) * @terms.run_step
 
-  way.map(found => @layout(found))
+  List.filled_by(way.size, at => @layout(way[at], first_plate + at))
+}
+
+fn Batch.plate_count(self, way: [Pattern]) -> Size {
+  if @terms.back_plate_price is none { 0 } else { way.size }
+}
+
+fn Batch.back_plates(self, way: [Pattern]) -> List<BackPlate> {
+  List.filled_by(@plate_count(way), at => BackPlate {
+    stock: @stock,
+    backs: @layout(way[at], at).cards,
+  })
 }
 
 fn Batch.candidate(self, way: [Pattern]) -> Candidate {
   Candidate {
     layout_count: way.size,
+    back_plates: @plate_count(way),
     sheets: total_run(way) * @terms.run_step,
     printing: way.sum(found => run_cost(@terms, found.run * @terms.run_step)),
     is_chosen: false,
@@ -86,7 +100,8 @@ fn Batch.candidate(self, way: [Pattern]) -> Candidate {
 }
 
 fn Batch.cost_without_savings(self, layout_count: Int, steps: Int) -> Cost {
-  plates_cost(@terms, layout_count) + i128(steps * @terms.run_step) * @terms.sheet_price.units
+  plates_cost(@terms, layout_count, layout_count)
+    + i128(steps * @terms.run_step) * @terms.sheet_price.units
 }
 
 // Gives each copy of a card its own position, in order of quantity, as a creator would by hand.
@@ -135,17 +150,23 @@ fn Batch.ways_to_print(self, effort: Effort) -> List<List<Pattern>> {
   ways
 }
 
-// Returns the layouts of the cheapest way, and a candidate for each way.
-fn Batch.choose(self, ways: [List<Pattern>]) -> (List<Layout>, List<Candidate>) {
+// Returns the layouts of the cheapest way, a candidate for each way, and the back plates to make.
+fn Batch.choose(
+  self,
+  ways: [List<Pattern>],
+  first_plate: Size,
+) -> (List<Layout>, List<Candidate>, List<BackPlate>) {
   claim every layout in result.0 { layout.stock == @stock }
   claim result.1.size == ways.size
   claim is_best_choice(@terms, result.1)
   claim choice_is_printed(result.1, result.0, @stock, @terms)
+  claim every plate in result.2 { plate.stock == @stock }
+  claim chosen_plates_are_made(result.1, result.2, @stock)
 
   var candidates = ways.map(way => @candidate(way))
-  chosen = find_best(@terms, candidates) else return ([], [])
+  chosen = find_best(@terms, candidates) else return ([], [], [])
   candidates[chosen].is_chosen = true
-  (@layouts(ways[chosen]), candidates)
+  (@layouts(ways[chosen], first_plate), candidates, @back_plates(ways[chosen]))
 }
 
 pub fn plan_job(job: Job, effort: Effort) -> Outcome {
@@ -154,17 +175,20 @@ pub fn plan_job(job: Job, effort: Effort) -> Outcome {
 
   demand = Demand.of(job)
   cards_by_stock = job.cards_by_stock()
-  var layouts = List<Layout>(), candidates = List<List<Candidate>>()
+  var layouts = List<Layout>(), plates = List<BackPlate>(), candidates = List<List<Candidate>>()
   for stock in 0..job.stocks.size {
     invariant candidates.size == stock
     invariant every layout in layouts { layout.stock < stock }
+    invariant every plate in plates { plate.stock < stock }
+    invariant every done in 0..stock { chosen_plates_are_made(candidates[done], plates, done) }
     invariant every done in 0..stock { is_best_choice(job.stocks[done], candidates[done]) }
     invariant every done in 0..stock {
       choice_is_printed(candidates[done], layouts, done, job.stocks[done])
     }
 
     batch = Batch.of(job, demand, stock, cards_by_stock[stock])
-    (its_layouts, its_candidates) = batch.choose(batch.ways_to_print(effort))
+    (its_layouts, its_candidates, its_plates) =
+      batch.choose(batch.ways_to_print(effort), plates.size)
 
     // One stock's layouts don't count toward another's choice.
     prove every done in 0..stock {
@@ -173,10 +197,11 @@ pub fn plan_job(job: Job, effort: Effort) -> Outcome {
 
     proof other_stocks_are_ignored(its_candidates, layouts, its_layouts, stock, job.stocks[stock])
     layouts.append(its_layouts)
+    plates.append(its_plates)
     candidates.push(its_candidates)
   }
 
-  plan = Plan.checked(job, demand, layouts) catch fault {
+  plan = Plan.checked(job, demand, layouts, plates) catch fault {
     panic("the search broke a rule: {fault.name}")
   }
 

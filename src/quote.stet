@@ -30,10 +30,14 @@ pub fn run_cost(stock: Stock, run: Int) -> Cost {
   i128(run) * sheet_price(stock, run).units
 }
 
-pub fn plates_cost(stock: Stock, layout_count: Int) -> Cost {
-  claim result == layout_count * stock.plate_price.units
+pub spec fn quoted_back_plate(stock: Stock) -> Int { stock.back_plate_price?.units else 0 }
 
-  i128(layout_count) * stock.plate_price.units
+pub fn plates_cost(stock: Stock, layout_count: Int, back_plates: Int) -> Cost {
+  claim result == layout_count * stock.plate_price.units + back_plates * quoted_back_plate(stock)
+
+  for_layouts = i128(layout_count) * stock.plate_price.units
+  back_price = stock.back_plate_price else return for_layouts
+  for_layouts + i128(back_plates) * back_price.units
 }
 
 // No run that the printer takes, from `shortest` up, costs less than this one.

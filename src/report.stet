@@ -3,7 +3,7 @@ import unicode { Align, format_table }
 import ./choice { Candidate, layouts_on, sheets_on }
 import ./codes { Drawing, back_codes, card_code, tell_backs_apart }
 import ./job { Price, Stock }
-import ./plan { Plan }
+import ./plan { Layout, Plan }
 import ./planner { Outcome }
 import ./quote { Cost, plates_cost, sheet_price }
 import ./sheet { Turn, row_name }
@@ -66,7 +66,7 @@ fn comparison_row(stock: Stock, candidate: Candidate) -> List<Text> {
   [
     candidate.layout_count.with_commas(),
     candidate.sheets.with_commas(),
-    money(plates_cost(stock, candidate.layout_count)),
+    money(plates_cost(stock, candidate.layout_count, candidate.back_plates)),
     money(candidate.printing),
     money(candidate.cost(stock)),
     if candidate.is_chosen { "chosen" } else { "" },
@@ -90,7 +90,13 @@ fn bill(outcome: Outcome, index: Size, layouts: [Size]) -> Text {
   chosen = outcome.chosen(index)
   stock = plan.job.stocks[index]
   var rows: List<List<Text>> = [["Item", "Count", "Price", "Cost"]]
-  rows.push(bill_row("Plates", layouts.size, stock.plate_price))
+  if stock.back_plate_price is some(price) {
+    rows.push(bill_row("Front plates", layouts.size, stock.plate_price))
+    rows.push(bill_row("Back plates", chosen.back_plates, price))
+  } else {
+    rows.push(bill_row("Plates", layouts.size, stock.plate_price))
+  }
+
   for layout in layouts {
     run = plan.layouts[layout].run
     rows.push(bill_row("Layout {layout + 1} sheets", run, sheet_price(stock, run)))
@@ -120,7 +126,15 @@ fn grid(title: Str, side: [List<Text>]) -> Text {
   indented(format_table(rows, alignments))
 }
 
-fn layout_section(plan: Plan, index: Size, backs: [Text]) -> Text {
+// `made` has the back plates of the layouts before this one.
+fn plate_instructions(layout: Layout, edit made: Set<Size>) -> Text {
+  plate = layout.back_plate else return ""
+  verb = if made.has(plate) { "Reuse" } else { "Make" }
+  made.add(plate)
+  "\n  {verb} back plate {plate + 1}."
+}
+
+fn layout_section(plan: Plan, index: Size, backs: [Text], edit plates_made: Set<Size>) -> Text {
   proved require tell_backs_apart(backs, plan.job.cards)
 
   layout = plan.layouts[index]
@@ -137,7 +151,7 @@ fn layout_section(plan: Plan, index: Size, backs: [Text]) -> Text {
   """
     LAYOUT {index + 1}: print {layout.run.with_noun("sheet")} of {stock.name}
       Paper: {stock.paper}. Finish: {stock.finish}.
-      {turning_instructions(stock.turn)}
+      {turning_instructions(stock.turn)}{plate_instructions(layout, edit plates_made)}
 
     {grid("Front", drawing.front)}
     {grid(" Back", drawing.back)}
@@ -191,7 +205,10 @@ pub fn write(outcome: Outcome) -> Text {
     if plan.job.stocks[stock].has_savings() { parts.push(bill(outcome, stock, layouts)) }
   }
 
-  for index in 0..plan.layouts.size { parts.push(layout_section(plan, index, backs)) }
+  var plates_made = Set<Size>()
+  for index in 0..plan.layouts.size {
+    parts.push(layout_section(plan, index, backs, edit plates_made))
+  }
 
   sources = sorting.sources(plan)
   for deck, cards in plan.job.cards_by_deck() {

@@ -1,6 +1,6 @@
 import ./job { Job }
 import ./planner { plan_job }
-import ./samples { small_job }
+import ./samples { linen_with_back_plates, small_job }
 
 test "money is never rounded" {
   expect money(0) == "0.00"
@@ -14,4 +14,11 @@ test "a deck that isn't printed is pointed out" {
   job = Job { ..small_job(), pledges: [] }
   expect write(plan_job(job, 1))
     .contains("DECK Base: not printed, as it has no backers and no spares\n")
+}
+
+test "only a stock that prices its back plates has them in a bill and in its layouts" {
+  job = Job { ..small_job(), stocks: [small_job().stocks[1], linen_with_back_plates()] }
+  plan = write(plan_job(job, 1))
+  expect plan.count("Front plates") == 1 and plan.count("Back plates") == 1
+  expect plan.count("back plate") == 1 and plan.contains("upright.\n  Make back plate 1.\n\n")
 }

@@ -21,6 +21,10 @@ pub fn linen_with_breaks() -> Stock {
   }
 }
 
+pub fn linen_with_back_plates() -> Stock {
+  Stock { ..linen(), plate_price: 60, back_plate_price: 40 }
+}
+
 // It needs 330 goblins, 110 dragons and 54 of the foil phoenix.
 pub fn small_job() -> Job {
   Job {
