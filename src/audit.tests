@@ -40,8 +40,23 @@ data Tally {
   surplus: Int = 0,
   cost: Int = 0,
   printing: Int = 0,
+  back_plates: Int = 0,
   runs: Map<Int, Int> = Map(),  // by the number of the layout
 }
+
+// A back plate, and the front of each layout that has used it. Each list is in the reading order of
+// the front, and has the number in each code, or 0 for a blank.
+data Plate { stock: Int, backs: List<Int>, fronts: List<List<Int>> = [] }
+
+// What a layout has in front of one back.
+fn Plate.before(self, front: [Int], back: Int) -> List<Int> {
+  List.filled_by(front.size, at => at).filter(at => @backs[at] == back).map(at => front[at])
+}
+
+fn Plate.holds(self, back: Int) -> Int { @backs.count(other => other == back) }
+
+// Whether the codes are in order, with the blanks last.
+fn is_in_order(codes: [Int]) -> Bool { codes.map(code => (code == 0, code)).is_sorted() }
 
 type Audit {
   game: Game,
@@ -49,6 +64,7 @@ type Audit {
   tallies: List<Tally>,
   piles: Map<Text, Pile> = Map(),  // those that are cut and not yet gathered
   backs: Map<Text, Text> = Map(),  // the back that each code has stood for
+  plates: List<Plate> = [],
   gathered: List<Int> = [],
   decks: List<Int> = [],
 }
@@ -57,6 +73,38 @@ type Audit {
 fn Audit.pair_up(edit self, code: Str, back: Str) -> Bool {
   _ = @backs.get_or_insert(code, back)
   @backs.all((other_code, other_back) => (other_code == code) == (other_back == back))
+}
+
+// `instruction` is like "Reuse back plate 1."
+fn Audit.mount_plate(edit self, stock: Int, instruction: Str, front: [Int], backs: [Int]) {
+  wanted = number(instruction)
+  is_new = wanted == @plates.size + 1
+  expect instruction == "  {if is_new { "Make" } else { "Reuse" }} back plate {wanted}."
+  if is_new {
+    @plates.push(Plate { stock, backs })
+    @tallies[stock].back_plates += 1
+    @tallies[stock].cost += @game.stocks[stock].back_price()
+  }
+
+  edit plate = @plates[wanted - 1]
+  expect plate.stock == stock and plate.backs == backs
+  plate.fronts.push(front)
+}
+
+fn Audit.check_plates(self) {
+  codes = @backs.map((code, _) => number(code))
+  for at, plate in @plates {
+    expect is_in_order(if plate.fronts is [only] { only } else { plate.backs })
+    for back in codes {
+      uses = plate.fronts.map(front => plate.before(front, back))
+      expect uses.all(cards => is_in_order(cards)) and uses.any(cards => not cards.has(0))
+    }
+
+    for other in @plates[..at] {
+      together = codes.sum(back => max(plate.holds(back), other.holds(back)))
+      expect other.stock != plate.stock or together > plate.backs.size
+    }
+  }
 }
 
 // Prints and cuts one layout, from its four paragraphs.
@@ -96,6 +144,7 @@ fn Audit.print_layout(edit self, paragraphs: [Str]) {
     }
   }
 
+  var front_codes = List<Int>(), back_codes = List<Int>()
   for row in 1..=rows {
     for column in 1..=columns {
       behind = if terms.tumbles {
@@ -104,8 +153,13 @@ fn Audit.print_layout(edit self, paragraphs: [Str]) {
         back[row][columns + 1 - column]
       }
 
-      expect (front[row][column] == "-") == (behind == "-")
-      if behind == "-" { continue }
+      is_blank = front[row][column] == "-"
+      front_codes.push(if is_blank { 0 } else { number(front[row][column]) })
+      back_codes.push(if behind == "-" { 0 } else { number(behind) })
+
+      // A back may be behind a blank only if another layout needs it, which check_plates sees to.
+      if terms.back_share is none or not is_blank { expect is_blank == (behind == "-") }
+      if is_blank { continue }
 
       place = front[row][0] + front[0][column]
       label = labels.swap_remove(place) else panic("a pile has no label")
@@ -119,12 +173,20 @@ fn Audit.print_layout(edit self, paragraphs: [Str]) {
   }
 
   expect labels.is_empty()
+  notes = paragraphs[0].lines()
+  expect notes.size == if terms.back_share is none { 3 } else { 4 }
+  if notes.get(3) is some(instruction) {
+    @mount_plate(stock, instruction, front_codes, back_codes)
+  } else {
+    expect is_in_order(front_codes)
+  }
+
   edit tally = @tallies[stock]
   tally.layouts += 1
   tally.sheets += run
   tally.runs[layout] = run
   tally.printing += printing
-  tally.cost += terms.plate_price + printing
+  tally.cost += terms.layout_price() + printing
 }
 
 // Gathers a card's piles, from a line like "#1 c0 3 330 332 2 layout 1: A1; layout 2: B1".
@@ -182,9 +244,11 @@ fn Audit.check_choice(self, paragraph: Str) {
   expect amount(chosen[3]) == tally.printing and amount(chosen[4]) == tally.cost
   for at, row in rows {
     (layouts, sheets) = (number(row[0]), number(row[1]))
-    (plates, printing) = (layouts * terms.plate_price, amount(row[3]))
+    (plates, printing) = (amount(row[2]), amount(row[3]))
+    for_backs = List.filled_by(layouts, more => (1 + more) * terms.back_price())
+    expect for_backs.has(plates - layouts * terms.layout_price())
     expect sheets * terms.price_at(sheets) <= printing <= sheets * terms.sheet_price
-    expect row[2..5].map(word => amount(word)) == [plates, printing, plates + printing]
+    expect amount(row[4]) == plates + printing
     expect (plates + printing, layouts) >= (tally.cost, tally.layouts)
     expect rows[..at].all(above => number(above[0]) < layouts)
     if terms.has_savings() {
@@ -199,7 +263,15 @@ fn Audit.check_choice(self, paragraph: Str) {
 // Its rows are like "Layout 1 sheets 1,200 0.375 450.00".
 fn Audit.check_bill(self, stock: Int, paragraph: Str) {
   (terms, tally, lines) = (@game.stocks[stock], @tallies[stock], words_of(paragraph))
-  var items: List<(Text, Int, Int)> = [("Plates", tally.layouts, terms.plate_price)]
+  var items: List<(Text, Int, Int)> = if terms.back_share is none {
+    [("Plates", tally.layouts, terms.plate_price)]
+  } else {
+    [
+      ("Front plates", tally.layouts, terms.layout_price()),
+      ("Back plates", tally.back_plates, terms.back_price()),
+    ]
+  }
+
   for layout, run in tally.runs {
     items.push(("Layout {layout} sheets", run, terms.price_at(run)))
   }
@@ -263,6 +335,7 @@ pub fn audit(game: Game, output: Str) {
 
   state.check_summary(paragraphs[0])
   state.check_bills(paragraphs)
+  state.check_plates()
   for paragraph in paragraphs {
     if paragraph.starts_with("BEST FOUND") { state.check_choice(paragraph) }
   }

@@ -2,7 +2,7 @@
 // and backs are b1, b2 and so on.
 import ./job { Card }
 import ./plan { Plan }
-import ./sheet { Side }
+import ./sheet { Side, card_at }
 
 const blank = "-"
 
@@ -68,7 +68,7 @@ pub fn Drawing.of(plan: Plan, index: Size, backs: [Text]) -> Drawing {
   // the layout's back plate has there.
   claim every row in 0..grid.rows, column in 0..grid.columns, back_row in 0..grid.rows, back_column in 0..grid.columns {
     if grid.is_same_paper(stock.turn, row, column, back_row, back_column) {
-      if layout.cards.get(row * grid.columns + column) is some(card) {
+      if card_at(layout.cards, row * grid.columns + column) is some(card) {
         result.front[row][column] == card_code(card)
           and result.back[back_row][back_column] == backs[card]
       } else {

@@ -53,7 +53,7 @@ pub fn Draft.tidied(self, press: Press) -> List<Pattern> { @tidied_with(press, r
 
 // `choose_run` is given the shortest run that would do, and may return a longer one.
 pub fn Draft.tidied_with(self, press: Press, choose_run: fn(Int) -> Int) -> List<Pattern> {
-  var spare = copy @spare, runs = Map<List<Size>, Int>()
+  var spare = copy @spare, runs = Map<List<Size>, (Int, Size)>()
   for one in @patterns {
     cards = one.cards.sorted()
     var cut = one.run - press.minimum_run
@@ -66,8 +66,8 @@ pub fn Draft.tidied_with(self, press: Press, choose_run: fn(Int) -> Int) -> List
       if spare[card] >= run { spare[card] -= run } else { kept.push(card) }
     }
 
-    if not kept.is_empty() { runs.get_or_insert(kept, 0) += run }
+    if not kept.is_empty() { runs.get_or_insert(kept, (0, one.plate)).0 += run }
   }
 
-  runs.map((cards, run) => Pattern { run, cards }).sorted_by(one => -one.run)
+  runs.map((cards, (run, plate)) => Pattern { run, cards, plate }).sorted_by(one => -one.run)
 }

@@ -28,9 +28,13 @@ pub data Terms {
   minimum: Run?,
   step: Run?,
   discounts: List<Discount> = [],
+  back_share: Percent? = none,  // how much of the plate price is for a separate back plate
 }
 
-pub fn Terms.has_savings(self) -> Bool { not @discounts.is_empty() }
+pub fn Terms.back_price(self) -> Int { @plate_price * (@back_share else 0) / 100 }
+pub fn Terms.layout_price(self) -> Int { @plate_price - @back_price() }
+
+pub fn Terms.has_savings(self) -> Bool { not @discounts.is_empty() or @back_share is not none }
 
 // The length and the price of each break.
 pub fn Terms.breaks(self) -> List<(Int, Int)> {
@@ -89,6 +93,7 @@ fn Terms.scaled_down(self) -> Terms {
     sheet: Sheet { columns: one_to_four(@sheet.columns), rows: one_to_four(@sheet.rows) },
     tumbles: @tumbles,
     plate_price: @plate_price % 101 * 1_0000,
+    back_share: @back_share.map(share => share % 5 * 25),
     sheet_price: @sheet_price % 5 * 1_0000,
     minimum: one_to_four(@minimum else 1),
     step: one_to_four(@step else 1),
@@ -109,9 +114,14 @@ pub fn Game.scaled_down(self) -> Game {
   }
 }
 
+// The same game with no breaks, and the two plate prices added.
 pub fn Game.without_savings(self) -> Game {
   var game = copy self
-  for edit terms in game.stocks { terms.discounts = [] }
+  for edit terms in game.stocks {
+    terms.discounts = []
+    terms.back_share = none
+  }
+
   game
 }
 
@@ -150,6 +160,7 @@ fn decimal(units: Int, places: Int) -> Text {
 }
 
 fn Terms.section(self, index: Int) -> Text {
+  plate_key = if @back_share is none { "plate price" } else { "front plate price" }
   var section = """
     [stock s{index}]
     paper = paper{index}
@@ -157,9 +168,13 @@ fn Terms.section(self, index: Int) -> Text {
     columns = {@sheet.columns}
     rows = {@sheet.rows}
     turn = {if @tumbles { "top-bottom" } else { "left-right" }}
-    plate price = {decimal(@plate_price, 4)}
+    {plate_key} = {decimal(@layout_price(), 4)}
     sheet price = {decimal(@sheet_price, 4)}\n
     """
+  if @back_share is not none {
+    section.add("back plate price = {decimal(@back_price(), 4)}\n")
+  }
+
   for (length, price) in reverse @breaks() {
     section.add("sheet price from {length} = {decimal(price, 4)}\n")
   }

@@ -101,7 +101,7 @@ fn quote_file(name: Str) -> Text {
 }
 
 test "a job with a real quote gets its plan and its bill" with scenarios {
-  name = each("longer_run", "fewer_layouts")
+  name = each("longer_run", "fewer_layouts", "shared_plate", "three_stocks")
   with_tool(() => {
     expect run_command("", input: quote_file(name))
       == CommandResult { stdout: quote_file("{name}_plan") }

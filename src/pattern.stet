@@ -6,8 +6,9 @@
 pub data Press { positions: Int, minimum_run: Int } where positions >= 1, minimum_run >= 1
 pub data Need { card: Size, count: Int } where count >= 1
 
-// A layout, with a card for each position that isn't blank.
-pub data Pattern { run: Int, cards: List<Size> }
+// A layout, with a card for each position that isn't blank. If the stock has separate back
+// plates, `plate` is the number of the one that it uses.
+pub data Pattern { run: Int, cards: List<Size>, plate: Size = 0 }
 
 pub fn total_run(patterns: [Pattern]) -> Int { patterns.sum(pattern => pattern.run) }
 

@@ -5,16 +5,15 @@ import ./job { Job, Stock }
 import ./quote {
   Cost, Quote, is_cheapest_from, plates_cost, quoted_back_plate, quoted_run, run_cost,
 }
-import ./sheet { Side }
+import ./sheet { Side, card_at }
 
-// `cards` has the index of the job's card in each position, in reading order. Any positions after
-// those are blank. `run` is how many copies of the sheet are printed. `back_plate` is an index into
-// the plan's back plates, or none if the stock has one price for both sides.
-pub data Layout { stock: Size, run: Int, cards: List<Size>, back_plate: Size? = none }
+// `cards` has the index of the job's card in each position, in reading order, or none for a blank.
+// Any positions after those are blank too. `run` is how many copies of the sheet are printed.
+// `back_plate` is an index into the plan's, or none if the stock has one price for both sides.
+pub data Layout { stock: Size, run: Int, cards: List<Size?>, back_plate: Size? = none }
 
-// For each position of the front, in reading order, `backs` has a card whose back is printed behind
-// it. Any positions after those are blank.
-pub data BackPlate { stock: Size, backs: List<Size> }
+// `backs` is laid out like a layout's cards, and has a card whose back is printed behind each.
+pub data BackPlate { stock: Size, backs: List<Size?> }
 
 pub type Fault =
   | unprintable_layout
@@ -32,14 +31,20 @@ pub spec fn printer_accepts(stock: Stock, layout: Layout) -> Bool {
 pub spec fn is_printable(job: Job, layout: Layout) -> Bool {
   layout.stock < job.stocks.size
     and printer_accepts(job.stocks[layout.stock], layout)
-    and every card in layout.cards {
-      card < job.cards.size and job.cards[card].stock == layout.stock
+    and every position in layout.cards {
+      if position is some(card) {
+        card < job.cards.size and job.cards[card].stock == layout.stock
+      }
     }
+}
+
+pub spec fn repeats(cards: [Size?], card: Int) -> Int {
+  cards.count(position => position is some(other) and other == card)
 }
 
 // How many of a card come off the press.
 pub spec fn cards_printed(layouts: [Layout], card: Int) -> Int {
-  layouts.sum(layout => layout.run * layout.cards.count(other => other == card))
+  layouts.sum(layout => layout.run * repeats(layout.cards, card))
 }
 
 pub spec fn covers_demand(job: Job, layouts: [Layout]) -> Bool {
@@ -55,8 +60,11 @@ pub spec fn no_longer_run_is_cheaper(job: Job, layouts: [Layout]) -> Bool {
 
 // The plate is for the layout's stock, and has each card's own back behind it.
 pub spec fn BackPlate.serves(self, job: Job, layout: Layout) -> Bool {
-  @stock == layout.stock and every position, card in layout.cards {
-    position < @backs.size and job.cards.get(@backs[position])?.back == job.cards.get(card)?.back
+  @stock == layout.stock and every position, front in layout.cards {
+    if front is some(card) {
+      card_at(@backs, position) is some(behind)
+        and job.cards.get(behind)?.back == job.cards.get(card)?.back
+    }
   }
 }
 
@@ -96,7 +104,10 @@ fn can_print(job: Job, layout: Layout) -> Bool {
   layout.cards.size <= stock.grid.positions()
     and layout.run >= stock.minimum_run
     and layout.run % stock.run_step == 0
-    and layout.cards.all(card => card < job.cards.size and job.cards[card].stock == layout.stock)
+    and layout.cards.all(position => {
+      card = position else return true
+      card < job.cards.size and job.cards[card].stock == layout.stock
+    })
 }
 
 fn has_cheapest_runs(job: Job, layouts: [Layout]) -> Bool {
@@ -116,8 +127,9 @@ fn plate_is_right(job: Job, layout: Layout, plates: [BackPlate]) -> Bool {
   plate = plates.get(index) else return false
   if not is_separate or plate.stock != layout.stock { return false }
 
-  for position, card in layout.cards {
-    behind = plate.backs.get(position) else return false
+  for position, front in layout.cards {
+    card = front else continue
+    behind = card_at(plate.backs, position) else return false
     if behind >= job.cards.size or job.cards[behind].back != job.cards[card].back { return false }
   }
 
@@ -145,10 +157,10 @@ fn count_printed(layouts: [Layout], card_count: Size) -> List<Int> {
       invariant every card in 0..card_count {
         printed[card]
           == cards_printed(layouts[..at], card)
-            + layout.run * layout.cards[..position].count(other => other == card)
+            + layout.run * repeats(layout.cards[..position], card)
       }
 
-      printed[card_here] += layout.run
+      if card_here is some(index) { printed[index] += layout.run }
     }
   }
 
@@ -200,8 +212,8 @@ pub fn Plan.surplus(self, card: Size) -> Int {
 
 // A card whose back is printed behind a position of the front.
 pub spec fn Plan.behind(self, layout: Layout, position: Int) -> Size? {
-  plate = layout.back_plate else return layout.cards.get(position)
-  (try @back_plates.get(plate)).backs.get(position)
+  plate = layout.back_plate else return card_at(layout.cards, position)
+  card_at((try @back_plates.get(plate)).backs, position)
 }
 
 // Returns the front and the back of a layout.
@@ -213,7 +225,7 @@ pub fn Plan.sides(self, index: Size) -> (Side, Side) {
 
   // The front shows the cards that were counted.
   claim every row in 0..grid.rows, column in 0..grid.columns {
-    result.0[row][column] == shown.cards.get(row * grid.columns + column)
+    result.0[row][column] == card_at(shown.cards, row * grid.columns + column)
   }
 
   // The back is the layout's plate, for the way that this stock is turned.

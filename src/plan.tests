@@ -37,7 +37,7 @@ test "a plan that leaves a card short is refused" {
 }
 
 test "a sheet that mixes stocks, overflows or has an unknown card is refused" {
-  cards: List<Size> = each([0, 0, 0, 1, 2], [0, 0, 0, 0, 0, 0, 1], [0, 0, 0, 1, 3])
+  cards: List<Size?> = each([0, 0, 0, 1, 2], [0, 0, 0, 0, 0, 0, 1], [0, 0, 0, 1, 3])
   expect checked([Layout { ..base, cards }, foil]) fails :unprintable_layout
 }
 

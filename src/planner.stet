@@ -12,6 +12,7 @@ import ./plan { BackPlate, Layout, Plan }
 import ./pricing { Pricing }
 import ./quote { Cost, plates_cost, run_cost }
 import ./search { search }
+import ./sharing
 
 // How long to search. The time grows in step with it.
 pub type Effort = Int where 1 <= it <= 1_000_000
@@ -47,10 +48,12 @@ type Batch {
   cards: List<Size>,
   copies: List<Int>,
   needs: List<Need>,
+  back_cards: List<Size>,  // one of the job's cards for each back that `pricing` has numbered
 }
 
-// `listed` has all of the stock's cards, including those that nobody needs.
-fn Batch.of(job: Job, demand: Demand, stock: Size, listed: [Size]) -> Batch {
+// `listed` has all of the stock's cards, including those that nobody needs. `same_back` is
+// from Job.first_with_same_back, and is only read if the stock has separate back plates.
+fn Batch.of(job: Job, demand: Demand, stock: Size, listed: [Size], same_back: [Size]) -> Batch {
   terms = job.stocks[stock]
   var cards = List<Size>(), needs = List<Need>()
   for index in listed {
@@ -60,33 +63,59 @@ fn Batch.of(job: Job, demand: Demand, stock: Size, listed: [Size]) -> Batch {
   }
 
   copies = cards.map(card => Int(job.cards[card].copies))
-  Batch { stock, terms, pricing: Pricing(terms), cards, copies, needs }
+  firsts = cards.map(card => if terms.back_plate_price is none { 0 } else { same_back[card] })
+  var back_cards = firsts.sorted()
+  back_cards.dedup()
+  backs = firsts.map(first => Size(back_cards.partition_point(other => other < first)))
+  Batch { stock, terms, pricing: Pricing(terms, backs), cards, copies, needs, back_cards }
 }
 
 // The cards go in the order of the deck lists, so that the piles of one deck lie together.
-fn Batch.layout(self, found: Pattern, plate: Size) -> Layout {
-  cards = found.cards.map(card => @cards[card]).sorted()
-  back_plate = @terms.back_plate_price.map(_ => plate)
-  Layout { stock: @stock, run: found.run * @terms.run_step, cards, back_plate }
+fn Batch.in_list_order(self, found: Pattern) -> List<Size?> {
+  found.cards.sorted().map(card => some(@cards[card]))
 }
 
-fn Batch.layouts(self, way: [Pattern], first_plate: Size) -> List<Layout> {
-  claim every layout in result { layout.stock == @stock }
-  claim layouts_on(result, @stock) == way.size
-  claim sheets_on(result, @stock) == way.sum(found => found.run) * @terms.run_step
+// Returns what's in each position of each layout's front, and of each back plate.
+fn Batch.arrange(self, way: [Pattern]) -> (List<List<Size?>>, List<List<Size?>>) {
+  var fronts = way.map(found => @in_list_order(found)), backs = List<List<Size?>>()
+  if @terms.back_plate_price is none { return (fronts, backs) }
 
-  List.filled_by(way.size, at => @layout(way[at], first_plate + at))
+  users = List.filled_by(way.size, at => at).group_by(at => way[at].plate)
+  for number, plate in sharing.plates_of(way, @pricing.backs) {
+    if users[number] is [only] {
+      backs.push(fronts[only])
+      continue
+    }
+
+    backs.push(plate.map(back => some(@back_cards[back])))
+    for at in users[number] {
+      positions = sharing.placed(way[at].cards, plate, @pricing.backs)
+      fronts[at] = positions.map(position => position.map(card => @cards[card]))
+    }
+  }
+
+  (fronts, backs)
 }
 
 fn Batch.plate_count(self, way: [Pattern]) -> Size {
-  if @terms.back_plate_price is none { 0 } else { way.size }
+  if @terms.back_plate_price is none { 0 } else { sharing.plate_count(way) }
 }
 
-fn Batch.back_plates(self, way: [Pattern]) -> List<BackPlate> {
-  List.filled_by(@plate_count(way), at => BackPlate {
+// `first_plate` is the index that the first of these back plates will have in the plan.
+fn Batch.lay_out(self, way: [Pattern], first_plate: Size) -> (List<Layout>, List<BackPlate>) {
+  claim every layout in result.0 { layout.stock == @stock }
+  claim layouts_on(result.0, @stock) == way.size
+  claim sheets_on(result.0, @stock) == way.sum(found => found.run) * @terms.run_step
+
+  (fronts, backs) = @arrange(way)
+  layouts = List.filled_by(way.size, at => Layout {
     stock: @stock,
-    backs: @layout(way[at], at).cards,
+    run: way[at].run * @terms.run_step,
+    cards: fronts[at],
+    back_plate: @terms.back_plate_price.map(_ => first_plate + way[at].plate),
   })
+
+  (layouts, List.filled_by(@plate_count(way), at => BackPlate { stock: @stock, backs: backs[at] }))
 }
 
 fn Batch.candidate(self, way: [Pattern]) -> Candidate {
@@ -134,7 +163,9 @@ fn Batch.ways_to_print(self, effort: Effort) -> List<List<Pattern>> {
 
   var found = searches.flat_map(each_search => each_search)
   if @plain_way() is some(way) { found.push(way) }
-  if @terms.has_savings() { found = found.map(way => @pricing.settled(@needs, way)) }
+  if @terms.has_savings() {
+    found = found.map(way => @pricing.settled(@needs, sharing.with_own_plates(way)))
+  }
 
   found.sort_by(way => (way.size, @candidate(way).rank(@terms)))
   found.dedup_by(way => way.size)
@@ -166,7 +197,8 @@ fn Batch.choose(
   var candidates = ways.map(way => @candidate(way))
   chosen = find_best(@terms, candidates) else return ([], [], [])
   candidates[chosen].is_chosen = true
-  (@layouts(ways[chosen], first_plate), candidates, @back_plates(ways[chosen]))
+  (layouts, plates) = @lay_out(ways[chosen], first_plate)
+  (layouts, candidates, plates)
 }
 
 pub fn plan_job(job: Job, effort: Effort) -> Outcome {
@@ -175,6 +207,8 @@ pub fn plan_job(job: Job, effort: Effort) -> Outcome {
 
   demand = Demand.of(job)
   cards_by_stock = job.cards_by_stock()
+  shares_plates = job.stocks.any(stock => stock.back_plate_price is not none)
+  same_back = if shares_plates { job.first_with_same_back() } else { List<Size>() }
   var layouts = List<Layout>(), plates = List<BackPlate>(), candidates = List<List<Candidate>>()
   for stock in 0..job.stocks.size {
     invariant candidates.size == stock
@@ -186,7 +220,7 @@ pub fn plan_job(job: Job, effort: Effort) -> Outcome {
       choice_is_printed(candidates[done], layouts, done, job.stocks[done])
     }
 
-    batch = Batch.of(job, demand, stock, cards_by_stock[stock])
+    batch = Batch.of(job, demand, stock, cards_by_stock[stock], same_back)
     (its_layouts, its_candidates, its_plates) =
       batch.choose(batch.ways_to_print(effort), plates.size)
 

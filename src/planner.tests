@@ -64,7 +64,7 @@ test "every way that's compared could be printed, and leaves no card short" (gam
   set_time_limit(120s)
   job = job_file.parse(each(game.without_savings(), game).scaled_down().file())
   for stock, cards in job.cards_by_stock() {
-    batch = Batch.of(job, Demand.of(job), stock, cards)
+    batch = Batch.of(job, Demand.of(job), stock, cards, job.first_with_same_back())
     expect batch.ways_to_print(1).all(way => covers(batch.pricing.press, batch.needs, way))
     expect batch.plain_way() is some(plain) and covers(batch.pricing.press, batch.needs, plain)
   }

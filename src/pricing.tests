@@ -3,12 +3,12 @@ import ./samples { linen_with_breaks }
 
 test "a longer run blanks the positions that it makes needless" {
   way: List<Pattern> = [Pattern { run: 900, cards: [0, 0, 0, 0, 0, 1] }]
-  expect Pricing(linen_with_breaks()).settled(needs_of([4500, 900]), way)
+  expect Pricing(linen_with_breaks(), [0, 0]).settled(needs_of([4500, 900]), way)
     == [Pattern { run: 1150, cards: [0, 0, 0, 0, 1] }]
 }
 
 test "a longer run lets another be shorter" {
   way: List<Pattern> = [Pattern { run: 1500, cards: [0, 1] }, Pattern { run: 900, cards: [0, 2] }]
-  expect Pricing(linen_with_breaks()).settled(needs_of([2400, 1000, 900]), way)
+  expect Pricing(linen_with_breaks(), [0, 0, 0]).settled(needs_of([2400, 1000, 900]), way)
     == [Pattern { run: 1250, cards: [0, 1] }, Pattern { run: 1150, cards: [0, 2] }]
 }

@@ -45,15 +45,21 @@ pub spec fn Grid.is_same_paper(
   }
 }
 
+pub fn card_at(cards: [Size?], position: Int) -> Size? {
+  if 0 <= position < cards.size { cards[position] } else { none }
+}
+
 // Lays the cards out in reading order, and leaves the last positions blank.
-pub fn Grid.front(self, cards: [Size]) -> Side {
+pub fn Grid.front(self, cards: [Size?]) -> Side {
   claim @has_shape(result)
   claim every row in 0..@rows {
-    every column in 0..@columns { result[row][column] == cards.get(row * @columns + column) }
+    every column in 0..@columns {
+      result[row][column] == card_at(cards, row * @columns + column)
+    }
   }
 
   List.filled_by(@rows, row => List.filled_by(@columns, column => {
-    cards.get(row * @columns + column)
+    card_at(cards, row * @columns + column)
   }))
 }
 

@@ -14,7 +14,7 @@ test "turning top to bottom puts the last row first" {
   expect three_by_two.back(:top_bottom, front) == [[3, none, none], [0, 1, 2]]
 }
 
-test "turning a sheet twice brings its front back" (grid: Grid, turn: Turn, cards: List<Size>) {
+test "turning a sheet twice brings its front back" (grid: Grid, turn: Turn, cards: List<Size?>) {
   front = grid.front(cards)
   expect grid.back(turn, grid.back(turn, front)) == front
 }
