@@ -1,5 +1,8 @@
 // Slow and obvious answers to small problems, to test the search against.
+import ./job { Break, Money, Price, Stock }
 import ./pattern { Need, Pattern, Press }
+import ./samples { linen }
+import ./sheet { Grid }
 
 pub type SmallCount = Int where 1 <= it <= 24
 pub type SmallCounts = List<SmallCount> where 1 <= it.size <= 5
@@ -57,4 +60,89 @@ pub fn best_total(press: Press, needs: [Need], layout_count: Int) -> Int? {
   var sheets = 1
   while not can_share(press, needs, [], layout_count, sheets) { sheets += 1 }
   sheets
+}
+
+type SmallPrice = Int where 0 <= it <= 9
+pub type SmallBack = Int where 0 <= it <= 2
+
+// Each cut is how much further on the next break is, and what it takes off the price.
+pub data SmallQuote {
+  positions: SmallPositions,
+  minimum_run: SmallMinimum,
+  sheet_price: SmallPrice,
+  cuts: List<(SmallMinimum, SmallBack)>,
+  backs: [SmallBack; 5],
+}
+
+fn whole_price(amount: Int) -> Price { Money.read("{amount}") else panic("it's a whole number") }
+
+pub fn SmallQuote.stock(self) -> Stock {
+  var breaks = List<Break>(), length = 1
+  for (gap, _) in @cuts {
+    length += gap
+    breaks.push(Break { length, price: whole_price(@cost(length) / length) })
+  }
+
+  Stock {
+    ..linen(),
+    grid: Grid { columns: @positions, rows: 1 },
+    sheet_price: whole_price(@sheet_price),
+    breaks,
+    minimum_run: @minimum_run,
+  }
+}
+
+pub fn SmallQuote.cost(self, run: Int) -> Int {
+  var length = 1, price = Int(@sheet_price)
+  for (gap, cut) in @cuts {
+    length += gap
+    if run >= length { price = max(price - cut, 0) }
+  }
+
+  run * price
+}
+
+// No need and no break calls for a longer run.
+pub fn SmallQuote.longest_run(self) -> Int { max(24, 1 + @cuts.sum(((gap, _)) => Int(gap))) }
+
+// Whether each plate has room for the backs of all of its layouts.
+pub fn SmallQuote.plates_fit(self, layouts: [Pattern]) -> Bool {
+  layouts.all(one => {
+    held = [0, 1, 2].sum(back => {
+      var most = 0
+      for other in layouts {
+        if other.plate == one.plate {
+          most = max(most, other.cards.count(card => @backs[card] == back))
+        }
+      }
+
+      most
+    })
+
+    held <= @positions
+  })
+}
+
+// As `can_place`, but it adds the cards to layouts that have back plates. Those with no run are
+// left as they are.
+pub fn SmallQuote.can_add(
+  self,
+  edit layouts: List<Pattern>,
+  needs: [Need],
+  made: Int = 0,
+  from: Int = 0,
+) -> Bool {
+  need = needs.first() else return true
+  if made >= need.count { return @can_add(edit layouts, needs[1..]) }
+
+  for at in from..layouts.size {
+    if layouts[at].run == 0 { continue }
+    layouts[at].cards.push(need.card)
+    more = made + layouts[at].run
+    fits = @plates_fit(layouts) and @can_add(edit layouts, needs, more, at)
+    _ = layouts[at].cards.pop()
+    if fits { return true }
+  }
+
+  false
 }

@@ -11,7 +11,7 @@ pub data Budget { left: Int }
 
 pub fn Budget.is_spent(self) -> Bool { @left <= 0 }
 
-data Runs { long: Int, short: Int }
+pub data Runs { long: Int, short: Int }
 
 // How many positions a card needs on the short run, if it has `on_long` on the long one.
 fn Runs.on_short(self, count: Int, on_long: Int) -> Int {
@@ -19,18 +19,18 @@ fn Runs.on_short(self, count: Int, on_long: Int) -> Int {
 }
 
 // A number of positions, or one more than the sheet has, which stands for "too many".
-type Places = u16 where it <= max_extent * max_extent + 1
+pub type Places = u16 where it <= max_extent * max_extent + 1
 
 // Row i of `table` is about the first i needs. For each number of positions that they may take on
 // the long run, it has the fewest that they then take on the short one.
-type Knapsack { press: Press, needs: [Need], table: List<List<Places>> }
+pub type Knapsack { press: Press, needs: [Need], table: List<List<Places>> }
 
-fn Knapsack.new(press: Press, needs: [Need]) -> Knapsack {
+pub fn Knapsack.new(press: Press, needs: [Need]) -> Knapsack {
   row = List.filled(press.positions + 1, Places(0))
   Knapsack { press, needs, table: List.filled(needs.size + 1, row) }
 }
 
-simd fn lower(edit row: [Places], previous: [Places], added: Places) {
+pub simd fn lower(edit row: [Places], previous: [Places], added: Places) {
   require row.size == previous.size
 
   for index in 0..row.size { row[index] = min(row[index], previous[index] + added) }
@@ -39,7 +39,7 @@ simd fn lower(edit row: [Places], previous: [Places], added: Places) {
 // Returns false only if no runs between these two, with the same total, can cover the needs. What a
 // card gets is linear in the runs, so it's most at one end, and here each card may choose its end.
 // If both ends are the same, the answer is exact.
-fn Knapsack.may_fit(edit self, one_end: Runs, other_end: Runs, edit budget: Budget) -> Bool {
+pub fn Knapsack.may_fit(edit self, one_end: Runs, other_end: Runs, edit budget: Budget) -> Bool {
   positions = @press.positions
   for index, need in @needs {
     @table.edit_two(index, index + 1, (previous, row) => {
@@ -72,13 +72,15 @@ fn Knapsack.find_runs(edit self, total: Int, low: Int, high: Int, edit budget: B
   @find_runs(total, middle + 1, high, edit budget) else @find_runs(total, low, middle, edit budget)
 }
 
-// Reads the choices back from the table, last need first.
-fn Knapsack.patterns(edit self, runs: Runs, edit budget: Budget) -> List<Pattern> {
-  if not @may_fit(runs, runs, edit budget) { panic("these runs were found to fit") }
+// Once `may_fit` has returned true, gives the fewest positions that the needs take on the short
+// run.
+pub fn Knapsack.on_short(self, most_on_long: Int) -> Int { @table[@needs.size][most_on_long] }
 
+// Once these runs have been found to fit, reads the cards of each back from the table.
+pub fn Knapsack.cards(self, runs: Runs, most_on_long: Int) -> (List<Size>, List<Size>) {
   var long = List<Size>(), short = List<Size>()
   for index, need in reverse @needs {
-    free = @press.positions - long.size
+    free = most_on_long - long.size
     var on_long = 0
     while @table[index][free - on_long] + runs.on_short(need.count, on_long)
         != @table[index + 1][free] {
@@ -89,6 +91,13 @@ fn Knapsack.patterns(edit self, runs: Runs, edit budget: Budget) -> List<Pattern
     short.grow_by(runs.on_short(need.count, on_long), need.card)
   }
 
+  (long, short)
+}
+
+fn Knapsack.patterns(edit self, runs: Runs, edit budget: Budget) -> List<Pattern> {
+  if not @may_fit(runs, runs, edit budget) { panic("these runs were found to fit") }
+
+  (long, short) = @cards(runs, @press.positions)
   [Pattern { run: runs.long, cards: long }, Pattern { run: runs.short, cards: short }]
 }
 

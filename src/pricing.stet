@@ -1,18 +1,27 @@
 // A stock's quote as the search sees it, with runs counted in the printer's steps.
 import ./draft { Draft }
-import ./job { Stock }
+import ./job { Price, Stock, max_count }
 import ./pattern { Need, Pattern, Press }
-import ./quote { Quote }
+import ./quote { Quote, price_after, sheet_price }
 import ./sharing { with_merged_plates }
 
+// A cost times `cost_scale`, plus a number of steps, so that a tie in cost goes to fewer sheets.
+pub type Weight = i128
+
+// It's more steps than the few layouts that are weighed at one time can have.
+const cost_scale = 10 * max_count
+
+pub fn weight_of(price: Price) -> Weight { i128(price.units) * cost_scale }
+
 // `backs` has the number of each card's back. They're all 0 if there are no back plates to share.
-pub data Pricing { quote: Quote, press: Press, backs: List<Size> }
+pub data Pricing { quote: Quote, press: Press, backs: List<Size>, back_count: Size }
 
 pub fn Pricing.new(stock: Stock, take backs: List<Size>) -> Pricing {
   minimum_run = stock.minimum_run.ceil_div(stock.run_step)
   Pricing {
     quote: Quote(stock),
     press: Press { positions: stock.grid.positions(), minimum_run },
+    back_count: 1 + (backs.max() else 0),
     backs,
   }
 }
@@ -21,6 +30,27 @@ pub fn Pricing.new(stock: Stock, take backs: List<Size>) -> Pricing {
 pub fn Pricing.lengthened(self, run: Int) -> Int {
   step = @quote.stock.run_step
   @quote.cheapest_run(max(run, @press.minimum_run) * step) / step
+}
+
+fn Pricing.step_weight(self, price: Price) -> Weight {
+  weight_of(price) * @quote.stock.run_step + 1
+}
+
+// What each step of a run weighs.
+pub fn Pricing.rate(self, run: Int) -> Weight {
+  @step_weight(sheet_price(@quote.stock, run * @quote.stock.run_step))
+}
+
+pub fn Pricing.weight(self, run: Int) -> Weight { @rate(run) * run }
+
+// No need, break or minimum calls for a longer run than this.
+pub fn Pricing.longest_run(self) -> Int { max_count.ceil_div(@quote.stock.run_step) }
+
+// The longest useful run that weighs at most `most`. It's below the minimum if there's none.
+pub fn Pricing.longest_within(self, most: Weight) -> Int {
+  reached = @quote.bargains.partition_point(run => @weight(run / @quote.stock.run_step) <= most)
+  run = most / @step_weight(price_after(@quote.stock, reached))
+  Int(min(max(run, 0), i128(@longest_run())))
 }
 
 // Gives each layout its cheapest run and merges plates, which never adds to the cost. A longer run

@@ -17,11 +17,15 @@ fn breaks_reached(stock: Stock, run: Int) -> Int {
   stock.breaks.partition_point(one => one.length <= run)
 }
 
+// The price of a sheet in a run that reaches this many breaks.
+pub fn price_after(stock: Stock, reached: Int) -> Price {
+  if reached == 0 { stock.sheet_price } else { stock.breaks[reached - 1].price }
+}
+
 pub fn sheet_price(stock: Stock, run: Int) -> Price {
   claim result.units == quoted_price(stock, run)
 
-  reached = breaks_reached(stock, run)
-  if reached == 0 { stock.sheet_price } else { stock.breaks[reached - 1].price }
+  price_after(stock, breaks_reached(stock, run))
 }
 
 pub fn run_cost(stock: Stock, run: Int) -> Cost {
