@@ -101,10 +101,25 @@ fn quote_file(name: Str) -> Text {
 }
 
 test "a job with a real quote gets its plan and its bill" with scenarios {
-  name = each("longer_run", "fewer_layouts", "shared_plate", "three_stocks")
+  name = each("longer_run", "fewer_layouts", "both_savings", "shared_plate", "three_stocks")
   with_tool(() => {
     expect run_command("", input: quote_file(name))
       == CommandResult { stdout: quote_file("{name}_plan") }
+  })
+}
+
+test "a mistake in a quote is refused at its line" with scenarios {
+  breaks = "sheet price from 500 = 0.48\nsheet price from 2000 = 0.45\nsheet price from"
+  (before, after, line) = each(
+    ("sheet price from", breaks, 12),
+    ("sheet price =", "plate price = 100\nsheet price =", 10),
+    ("back plate price = 40\n", "", 2),
+  )
+
+  with_tool(() => {
+    run = run_command("", input: quote_file("both_savings").replace(before, after))
+    expect run.exit_code == 1 and run.stdout == ""
+    expect run.stderr.starts_with("cardplan: line {line}:")
   })
 }
 

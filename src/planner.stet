@@ -1,9 +1,11 @@
 // Plans a whole job, one stock at a time.
 import parallel
+import random
 import ./choice {
   Candidate, choice_is_printed, chosen_plates_are_made, find_best, is_best_choice, layouts_on,
   other_stocks_are_ignored, sheets_on,
 }
+import ./contest { run_contest }
 import ./demand { Demand, is_within_limits }
 import ./draft { Draft }
 import ./job { Job, Stock }
@@ -11,8 +13,9 @@ import ./pattern { Need, Pattern, total_run }
 import ./plan { BackPlate, Layout, Plan }
 import ./pricing { Pricing }
 import ./quote { Cost, plates_cost, run_cost }
-import ./search { search }
+import ./search { budgeted_size, search }
 import ./sharing
+import ./starts { by_backs }
 
 // How long to search. The time grows in step with it.
 pub type Effort = Int where 1 <= it <= 1_000_000
@@ -25,6 +28,9 @@ const seeds = [0, 1, 2, 3]
 
 // The plain way takes memory for each copy of a card, and one line can ask for a billion.
 const most_plain_copies = 1_000_000
+
+// How many starts are drawn for a stock whose back plates can differ.
+const drawn_starts = 24
 
 // `candidates` has a list for each of the job's stocks, with the fewest layouts first.
 pub type Outcome { pub readonly plan: Plan, pub readonly candidates: List<List<Candidate>> }
@@ -97,10 +103,6 @@ fn Batch.arrange(self, way: [Pattern]) -> (List<List<Size?>>, List<List<Size?>>)
   (fronts, backs)
 }
 
-fn Batch.plate_count(self, way: [Pattern]) -> Size {
-  if @terms.back_plate_price is none { 0 } else { sharing.plate_count(way) }
-}
-
 // `first_plate` is the index that the first of these back plates will have in the plan.
 fn Batch.lay_out(self, way: [Pattern], first_plate: Size) -> (List<Layout>, List<BackPlate>) {
   claim every layout in result.0 { layout.stock == @stock }
@@ -115,17 +117,10 @@ fn Batch.lay_out(self, way: [Pattern], first_plate: Size) -> (List<Layout>, List
     back_plate: @terms.back_plate_price.map(_ => first_plate + way[at].plate),
   })
 
-  (layouts, List.filled_by(@plate_count(way), at => BackPlate { stock: @stock, backs: backs[at] }))
-}
-
-fn Batch.candidate(self, way: [Pattern]) -> Candidate {
-  Candidate {
-    layout_count: way.size,
-    back_plates: @plate_count(way),
-    sheets: total_run(way) * @terms.run_step,
-    printing: way.sum(found => run_cost(@terms, found.run * @terms.run_step)),
-    is_chosen: false,
-  }
+  (
+    layouts,
+    List.filled_by(@pricing.back_plates(way), at => BackPlate { stock: @stock, backs: backs[at] }),
+  )
 }
 
 fn Batch.cost_without_savings(self, layout_count: Int, steps: Int) -> Cost {
@@ -133,9 +128,8 @@ fn Batch.cost_without_savings(self, layout_count: Int, steps: Int) -> Cost {
     + i128(steps * @terms.run_step) * @terms.sheet_price.units
 }
 
-// Gives each copy of a card its own position, in order of quantity, as a creator would by hand.
-// That wastes nothing when decks fill their sheets, and the search can miss it.
-fn Batch.plain_way(self) -> List<Pattern>? {
+// Splits each card's need among its copies.
+fn Batch.shares(self) -> List<Need>? {
   if @copies.sum() > most_plain_copies { return none }
 
   var shares = List<Need>()
@@ -143,7 +137,30 @@ fn Batch.plain_way(self) -> List<Pattern>? {
     shares.grow_by(copies, Need { card, count: @needs[card].count.ceil_div(copies) })
   }
 
-  Draft(@needs, @pricing.press.fewest_layouts(shares)).tidied(@pricing.press)
+  shares
+}
+
+// Gives each copy of a card its own position, in order of quantity, as a creator would by hand.
+// That wastes nothing when decks fill their sheets, and the search can miss it.
+fn Batch.plain_way(self) -> List<Pattern>? {
+  Draft(@needs, @pricing.press.fewest_layouts(try @shares())).tidied(@pricing.press)
+}
+
+// Goes on from the ways that were found without breaks or shared plates. They stay in the running,
+// so that a real quote never makes a plan dearer.
+fn Batch.with_savings(self, ways: [List<Pattern>], effort: Effort) -> List<List<Pattern>> {
+  var starts = ways.map(way => sharing.with_own_plates(way)), rng = random.new(0)
+  if @pricing.back_count > 1 {
+    shares = @shares() else @needs
+    for _ in 0..drawn_starts / 2 {
+      starts.push(by_backs(@pricing, shares, edit rng))
+      starts.push(by_backs(@pricing, @needs, edit rng))
+    }
+  }
+
+  // Each round gets a third as many steps as the searches before it had.
+  steps = seeds.size * effort * steps_per_effort * budgeted_size(@pricing.press, @needs) / 3
+  run_contest(@pricing, @needs, parallel.map(starts, way => @pricing.settled(@needs, way)), steps)
 }
 
 // Returns the best that was found for each number of layouts, with the fewest first. A way with
@@ -163,16 +180,11 @@ fn Batch.ways_to_print(self, effort: Effort) -> List<List<Pattern>> {
 
   var found = searches.flat_map(each_search => each_search)
   if @plain_way() is some(way) { found.push(way) }
-  if @terms.has_savings() {
-    found = found.map(way => @pricing.settled(@needs, sharing.with_own_plates(way)))
-  }
-
-  found.sort_by(way => (way.size, @candidate(way).rank(@terms)))
-  found.dedup_by(way => way.size)
+  if @terms.has_savings() { found = @with_savings(found, effort) }
 
   var ways = List<List<Pattern>>(), shown = List<Candidate>()
-  for way in take found {
-    candidate = @candidate(way)
+  for way in @pricing.cheapest_of_each_size(found) {
+    candidate = @pricing.candidate(way)
     if not candidate.is_worth_showing(@terms, shown) { continue }
     shown.push(candidate)
     ways.push(way)
@@ -194,7 +206,7 @@ fn Batch.choose(
   claim every plate in result.2 { plate.stock == @stock }
   claim chosen_plates_are_made(result.1, result.2, @stock)
 
-  var candidates = ways.map(way => @candidate(way))
+  var candidates = ways.map(way => @pricing.candidate(way))
   chosen = find_best(@terms, candidates) else return ([], [], [])
   candidates[chosen].is_chosen = true
   (layouts, plates) = @lay_out(ways[chosen], first_plate)

@@ -68,7 +68,7 @@ fn PricedPair.share_two_plates(self, edit budget: Budget) -> List<Int>? {
 // Returns how many positions each back gets on the long run. As with Knapsack.may_fit, it's none
 // only if no runs between these two can cover the needs, and it's exact if they're the same.
 fn PricedPair.shares(edit self, one_end: Runs, other_end: Runs, edit budget: Budget) -> List<Int>? {
-  budget.left -= 20
+  budget.left -= 20 + 4 * @knapsacks.size
   for edit one in @knapsacks {
     if not one.1.may_fit(one_end, other_end, edit budget) { return none }
   }

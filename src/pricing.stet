@@ -1,9 +1,10 @@
 // A stock's quote as the search sees it, with runs counted in the printer's steps.
+import ./choice { Candidate }
 import ./draft { Draft }
 import ./job { Price, Stock, max_count }
-import ./pattern { Need, Pattern, Press }
-import ./quote { Quote, price_after, sheet_price }
-import ./sharing { with_merged_plates }
+import ./pattern { Need, Pattern, Press, total_run }
+import ./quote { Quote, price_after, run_cost, sheet_price }
+import ./sharing { plate_count, with_merged_plates }
 
 // A cost times `cost_scale`, plus a number of steps, so that a tie in cost goes to fewer sheets.
 pub type Weight = i128
@@ -61,4 +62,33 @@ pub fn Pricing.settled(self, needs: [Need], take way: List<Pattern>) -> List<Pat
     if next == way { return with_merged_plates(way, @backs, @press.positions) }
     way = next
   }
+}
+
+pub fn Pricing.back_plates(self, way: [Pattern]) -> Size {
+  if @quote.stock.back_plate_price is none { 0 } else { plate_count(way) }
+}
+
+pub fn Pricing.candidate(self, way: [Pattern]) -> Candidate {
+  stock = @quote.stock
+  Candidate {
+    layout_count: way.size,
+    back_plates: @back_plates(way),
+    sheets: total_run(way) * stock.run_step,
+    printing: way.sum(one => run_cost(stock, one.run * stock.run_step)),
+    is_chosen: false,
+  }
+}
+
+// Puts the best way first.
+pub fn Pricing.ranked(self, ways: [List<Pattern>]) -> List<List<Pattern>> {
+  ranks = List.filled_by(ways.size, at => (@candidate(ways[at]).rank(@quote.stock), at))
+  ranks.sorted().map(((_, at)) => ways[at])
+}
+
+// Keeps the best way for each number of layouts, with the fewest first.
+pub fn Pricing.cheapest_of_each_size(self, ways: [List<Pattern>]) -> List<List<Pattern>> {
+  var kept = @ranked(ways)
+  kept.sort_by(way => way.size)
+  kept.dedup_by(way => way.size)
+  kept
 }

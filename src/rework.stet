@@ -4,7 +4,7 @@ import random { Rng }
 import ./pair { Budget, two_layouts }
 import ./pattern { Need, Pattern, Press }
 
-fn still_needed(needs: [Need], printed: Pattern) -> List<Need> {
+pub fn still_needed(needs: [Need], printed: Pattern) -> List<Need> {
   var made = Map<Size, Int>()
   for card in printed.cards { made.get_or_insert(card, 0) += printed.run }
 
@@ -22,7 +22,7 @@ fn waste(need: Need, run: Int) -> Int { need.count.round_up(run) - need.count }
 
 // Fills a layout for a given run. Cards that it can finish with no more than `tolerance` to spare
 // come first, since they then need no position elsewhere.
-fn fill(press: Press, needs: [Need], run: Int, tolerance: Int) -> Pattern {
+pub fn fill(press: Press, needs: [Need], run: Int, tolerance: Int) -> Pattern {
   var cards = List<Size>(), unfinished = List<Need>()
   for need in needs {
     repeats = need.count.ceil_div(run)
@@ -46,18 +46,27 @@ fn fill(press: Press, needs: [Need], run: Int, tolerance: Int) -> Pattern {
 }
 
 // A number from 0 to `most`, which is as likely to have few digits as many.
-fn any_size(most: Int, edit rng: Rng) -> Int { rng.between(0, most >> rng.below(8)) }
+pub fn any_size(most: Int, edit rng: Rng) -> Int { rng.between(0, most >> rng.below(8)) }
+
+pub fn nudged(run: Int, edit rng: Rng) -> Int {
+  run + any_size(run / 2 + 1, edit rng) * (2 * rng.below(2) - 1)
+}
+
+// A run that meets a need with little to spare, and isn't much shorter than the previous one.
+pub fn run_to_suit(need: Need, previous: Int, edit rng: Rng) -> Int {
+  need.count.ceil_div(rng.between(1, need.count / previous + 2))
+}
 
 fn guess(press: Press, needs: [Need], previous: Pattern, edit rng: Rng) -> Pattern {
-  nudged = previous.run + any_size(previous.run / 2 + 1, edit rng) * (2 * rng.below(2) - 1)
+  nearby = nudged(previous.run, edit rng)
   if needs.is_empty() or rng.chance(0.3) {
-    return Pattern { run: max(nudged, press.minimum_run), cards: previous.cards }
+    return Pattern { run: max(nearby, press.minimum_run), cards: previous.cards }
   }
 
   var order = copy needs
   rng.shuffle(edit order)
-  repeats = rng.between(1, order[0].count / previous.run + 2)
-  wanted = if rng.chance(0.6) { order[0].count.ceil_div(repeats) } else { nudged }
+  suited = run_to_suit(order[0], previous.run, edit rng)
+  wanted = if rng.chance(0.6) { suited } else { nearby }
   run = max(wanted, press.minimum_run)
   if rng.chance(0.5) { order.sort_by(need => -need.count) }
   fill(press, order, run, any_size(run, edit rng))

@@ -14,6 +14,10 @@ import ./rework { rework }
 // The budget grows with the problem, up to this many cards and positions.
 const largest_budgeted_size = 1_000
 
+pub fn budgeted_size(press: Press, needs: [Need]) -> Int {
+  min(needs.size + press.positions, largest_budgeted_size)
+}
+
 // At first, a step may add some sheets, so as not to get stuck. It may add up to this share of an
 // average run, divided among the layouts, or else a draft with many would drift far from its best.
 const first_tolerance = 0.8
@@ -31,19 +35,32 @@ type Search {
 }
 
 // Favors a layout that wastes a lot, and others with like runs, which have most to gain from it.
-fn Search.choose_layouts(edit self, layout_count: Int, wanted: Int) -> List<Int> {
-  drawn = List.filled_by(@rng.between(1, 8), _ => @rng.below(layout_count))
-  draft = @rungs[layout_count].current
-  first = drawn.max_by(index => draft.waste(index, @press)) else panic("at least one was drawn")
+pub fn choose_layouts(draft: Draft, press: Press, wanted: Int, edit rng: Rng) -> List<Int> {
+  layout_count = draft.patterns.size
+  drawn = List.filled_by(rng.between(1, 8), _ => rng.below(layout_count))
+  first = drawn.max_by(index => draft.waste(index, press)) else panic("at least one was drawn")
 
-  reach = if @rng.chance(0.9) { wanted + 1 } else { layout_count }
+  reach = if rng.chance(0.9) { wanted + 1 } else { layout_count }
   var chosen: List<Int> = [first]
   while chosen.size < wanted {
-    chosen.push_unique(@rng.between(max(first - reach, 0), min(first + reach, layout_count - 1)))
+    chosen.push_unique(rng.between(max(first - reach, 0), min(first + reach, layout_count - 1)))
   }
 
-  @rng.shuffle(edit chosen)
+  rng.shuffle(edit chosen)
   chosen
+}
+
+// The numbers of layouts that a step goes from and to.
+pub fn choose_rungs(cheapest: Int, fewest: Int, edit rng: Rng) -> (Int, Int) {
+  to = max(cheapest + [-1, -1, 0, 0, 0, 0, 1, 1, 2][rng.below(9)], fewest)
+  (to + [-1, 0, 0, 0, 1][rng.below(5)], to)
+}
+
+// How many new layouts a step makes.
+pub fn choose_size(edit rng: Rng) -> Int { [1, 2, 2, 3, 3, 3, 3, 4][rng.below(8)] }
+
+pub fn tolerance(budget: Budget, first_budget: Int, edit rng: Rng) -> F64 {
+  first_tolerance * F64(budget.left) / F64(first_budget) * rng.float() * rng.float()
 }
 
 // The most sheets that a step from one rung to another may end with.
@@ -51,17 +68,17 @@ fn Search.ceiling(edit self, from: Int, to: Int) -> Int {
   sheets = @rungs.get(to)?.current.sheets else return @ample_sheets
   if from != to { return sheets - 1 }
 
-  share = first_tolerance * F64(@budget.left) / F64(@first_budget) * @rng.float() * @rng.float()
+  share = tolerance(@budget, @first_budget, edit @rng)
   sheets + ((share * F64(sheets) / F64(to * to)).to_int() else panic("it's a share of an Int"))
 }
 
 // Tries to turn the draft that has `from` layouts into a good one with `to`.
 fn Search.step(edit self, from: Int, to: Int) {
-  added_count = [1, 2, 2, 3, 3, 3, 3, 4][@rng.below(8)]
+  added_count = choose_size(edit @rng)
   removed_count = added_count + from - to
   if not @rungs.has(from) or not (1 <= removed_count <= from) { return }
 
-  removed = @choose_layouts(from, removed_count)
+  removed = choose_layouts(@rungs[from].current, @press, removed_count, edit @rng)
   ceiling = @ceiling(from, to)
   draft = @rungs[from].current
   previous = removed.map(index => draft.patterns[index])
@@ -91,7 +108,7 @@ pub fn search(
 
   start = Draft(needs, press.fewest_layouts(needs))
   fewest = start.patterns.size
-  first_budget = steps_per_card * min(needs.size + press.positions, largest_budgeted_size)
+  first_budget = steps_per_card * budgeted_size(press, needs)
   var state = Search {
     press,
     rungs: Map.of_pairs([(fewest, Rung { current: start, best: start })]),
@@ -103,8 +120,8 @@ pub fn search(
 
   var cheapest = fewest
   while not state.budget.is_spent() {
-    to = max(cheapest + [-1, -1, 0, 0, 0, 0, 1, 1, 2][state.rng.below(9)], fewest)
-    state.step(to + [-1, 0, 0, 0, 1][state.rng.below(5)], to)
+    (from, to) = choose_rungs(cheapest, fewest, edit state.rng)
+    state.step(from, to)
     state.budget.left -= 10
 
     costs = state.rungs.map((count, rung) => (cost(count, rung.best.sheets), count))
