@@ -1,0 +1,71 @@
+// Whole jobs with real quotes, planned and compared with what's known about them.
+import ./games { Game }
+import ./job { Card, Deck, Job, Stock }
+import ./job_file
+import ./models { SmallCount, SmallQuote, needs_of, whole_price }
+import ./planner { plan_job }
+
+type PlatePrice = Int where 0 <= it <= 30
+type Counts = List<SmallCount> where 1 <= it.size <= 4
+data Problem { quote: SmallQuote, counts: Counts, front: PlatePrice, back: PlatePrice }
+
+fn Problem.job(self) -> Job {
+  Job {
+    spoilage: 0,
+    stocks: [
+      Stock {
+        ..@quote.stock(),
+        plate_price: whole_price(@front),
+        back_plate_price: whole_price(@back),
+      },
+    ],
+    decks: @counts.map(spares => Deck { name: "D", spares }),
+    cards: List.filled_by(@counts.size, deck => {
+      Card { name: "C", back: "{@quote.backs[deck]}", deck, copies: 1, stock: 0 }
+    }),
+    pledges: [],
+  }
+}
+
+// Whether these empty layouts, with up to `more` others, make a plan of a lower rank than this.
+fn Problem.can_beat(self, rank: (Int, Int, Int), take layouts: List<Pattern>, more: Int) -> Bool {
+  plates = Set.of(layouts.map(one => one.plate)).size
+  cost = plates * @back + layouts.sum(one => @front + @quote.cost(one.run))
+  sheets = layouts.sum(one => one.run)
+  if (cost, layouts.size, sheets) >= rank { return false }
+
+  counts = @counts.map(count => Int(count))
+  if sheets * @quote.positions >= counts.sum() and @quote.can_add(edit layouts, needs_of(counts)) {
+    return true
+  }
+
+  if more == 0 { return false }
+
+  for run in (layouts.last()?.run else @quote.minimum_run)..=@quote.longest_run() {
+    for plate in 0..=plates {
+      if @can_beat(rank, layouts + [Pattern { run, cards: [], plate }], more - 1) { return true }
+    }
+  }
+
+  false
+}
+
+test "no plan of up to three layouts beats a small job's, in cost, then layouts, then sheets" (
+  problem: Problem,
+) {
+  set_time_limit(120s)
+  plan = plan_job(problem.job(), 1).plan
+  rank = (Int(plan.cost() / 1_0000), plan.layouts.size, plan.layouts.sum(layout => layout.run))
+  expect not problem.can_beat(rank, [], 3)
+}
+
+test "a plan costs no more than the one without savings would, at the breaks" (drawn: Game) {
+  set_time_limit(120s)
+  game = drawn.scaled_down()
+  before = plan_job(job_file.parse(game.without_savings().file()), 1).plan.layouts.sum(layout => {
+    terms = game.stocks[layout.stock]
+    terms.plate_price + layout.run * terms.price_at(layout.run)
+  })
+
+  expect plan_job(job_file.parse(game.file()), 1).plan.cost() <= before
+}
