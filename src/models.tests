@@ -63,14 +63,19 @@ pub fn best_total(press: Press, needs: [Need], layout_count: Int) -> Int? {
 }
 
 type SmallPrice = Int where 0 <= it <= 9
-pub type SmallBack = Int where 0 <= it <= 2
+type SmallBack = Int where 0 <= it <= 2
 
-// Each cut is how much further on the next break is, and what it takes off the price.
+// Each cut is how much further on the next break is, and what it takes off the price. Tests try
+// every run up to the last break, so there are only a few.
+type Cuts = List<(SmallGap, SmallCut)> where it.size <= 6
+type SmallGap = Int where 1 <= it <= 6
+type SmallCut = Int where 0 <= it <= 2
+
 pub data SmallQuote {
   positions: SmallPositions,
   minimum_run: SmallMinimum,
   sheet_price: SmallPrice,
-  cuts: List<(SmallMinimum, SmallBack)>,
+  cuts: Cuts,
   backs: [SmallBack; 5],
 }
 
