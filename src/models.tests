@@ -79,7 +79,9 @@ pub data SmallQuote {
   backs: [SmallBack; 5],
 }
 
-pub fn whole_price(amount: Int) -> Price { Money.read("{amount}") else panic("it's a whole number") }
+pub fn whole_price(amount: Int) -> Price {
+  Money.read("{amount}") else panic("it's a whole number")
+}
 
 pub fn SmallQuote.stock(self) -> Stock {
   var breaks = List<Break>(), length = 1

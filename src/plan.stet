@@ -74,10 +74,12 @@ pub spec fn has_right_plate(job: Job, layout: Layout, plates: [BackPlate]) -> Bo
   is_separate and plate < plates.size and plates[plate].serves(job, layout)
 }
 
+pub spec fn uses_plate(layouts: [Layout], plate: Int) -> Bool {
+  layouts.any(layout => layout.back_plate is some(used) and used == plate)
+}
+
 pub spec fn uses_every_plate(layouts: [Layout], plate_count: Int) -> Bool {
-  every plate in 0..plate_count {
-    any layout in layouts { layout.back_plate is some(used) and used == plate }
-  }
+  every plate in 0..plate_count { uses_plate(layouts, plate) }
 }
 
 // `printed` has an item for each of the job's cards.
@@ -140,7 +142,9 @@ fn all_plates_are_used(layouts: [Layout], plate_count: Size) -> Bool {
   claim result == uses_every_plate(layouts, plate_count)
 
   var is_used = List.filled(plate_count, false)
-  for layout in layouts {
+  for at, layout in layouts {
+    invariant every plate in 0..plate_count { is_used[plate] == uses_plate(layouts[..at], plate) }
+
     if layout.back_plate is some(plate) { is_used[plate] = true }
   }
 

@@ -3,16 +3,16 @@ import parallel
 import random
 import ./choice {
   Candidate, choice_is_printed, chosen_plates_are_made, find_best, is_best_choice, layouts_on,
-  other_stocks_are_ignored, sheets_on,
+  other_stocks_are_ignored, printing_on, sheets_on,
 }
 import ./contest { run_contest }
 import ./demand { Demand, is_within_limits }
 import ./draft { Draft }
 import ./job { Job, Stock }
-import ./pattern { Need, Pattern, total_run }
+import ./pattern { Need, Pattern }
 import ./plan { BackPlate, Layout, Plan }
 import ./pricing { Pricing }
-import ./quote { Cost, plates_cost, run_cost }
+import ./quote { Cost, plates_cost, quoted_run }
 import ./search { budgeted_size, search }
 import ./sharing
 import ./starts { by_backs }
@@ -56,6 +56,7 @@ type Batch {
   needs: List<Need>,
   back_cards: List<Size>,  // one of the job's cards for each back that `pricing` has numbered
 }
+  claim @pricing.quote.stock == @terms
 
 // `listed` has all of the stock's cards, including those that nobody needs. `same_back` is
 // from Job.first_with_same_back, and is only read if the stock has separate back plates.
@@ -108,6 +109,8 @@ fn Batch.lay_out(self, way: [Pattern], first_plate: Size) -> (List<Layout>, List
   claim every layout in result.0 { layout.stock == @stock }
   claim layouts_on(result.0, @stock) == way.size
   claim sheets_on(result.0, @stock) == way.sum(found => found.run) * @terms.run_step
+  claim printing_on(result.0, @stock, @terms)
+    == way.sum(found => quoted_run(@terms, found.run * @terms.run_step))
 
   (fronts, backs) = @arrange(way)
   layouts = List.filled_by(way.size, at => Layout {
@@ -117,10 +120,8 @@ fn Batch.lay_out(self, way: [Pattern], first_plate: Size) -> (List<Layout>, List
     back_plate: @terms.back_plate_price.map(_ => first_plate + way[at].plate),
   })
 
-  (
-    layouts,
-    List.filled_by(@pricing.back_plates(way), at => BackPlate { stock: @stock, backs: backs[at] }),
-  )
+  plate_count = @pricing.back_plates(way)
+  (layouts, List.filled_by(plate_count, at => BackPlate { stock: @stock, backs: backs[at] }))
 }
 
 fn Batch.cost_without_savings(self, layout_count: Int, steps: Int) -> Cost {

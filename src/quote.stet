@@ -63,8 +63,14 @@ spec fn is_bargain(stock: Stock, run: Int, shortest: Int) -> Bool {
   run >= shortest and run % stock.run_step == 0 and is_cheapest_from(stock, run, shortest)
 }
 
-// It reads only the bargains of the breaks that the run doesn't reach.
 fn run_or_bargain(stock: Stock, bargains: [Int], run: Int) -> Int {
+  proved require run >= 0, run % stock.run_step == 0, bargains.size == stock.breaks.size
+  proved require every at, one in stock.breaks {
+    if one.length > run { is_bargain(stock, bargains[at], one.length) }
+  }
+
+  claim is_bargain(stock, result, run)
+
   longer = bargains.get(breaks_reached(stock, run)) else return run
   if run_cost(stock, longer) < run_cost(stock, run) { longer } else { run }
 }
@@ -74,6 +80,10 @@ pub fn Quote.new(stock: Stock) -> Quote {
 
   var bargains = List.filled(stock.breaks.size, 0)
   for at, one in reverse stock.breaks {
+    invariant every done in at..stock.breaks.size {
+      is_bargain(stock, bargains[done], stock.breaks[done].length)
+    }
+
     bargains[at] = run_or_bargain(stock, bargains, one.length.round_up(stock.run_step))
   }
 
