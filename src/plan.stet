@@ -242,8 +242,13 @@ pub fn Plan.sides(self, index: Size) -> (Side, Side) {
   layout = @layouts[index]
   stock = @job.stocks[layout.stock]
   front = stock.grid.front(layout.cards)
-  behind = if layout.back_plate is some(plate) { @back_plates[plate].backs } else { layout.cards }
-  (front, stock.grid.back(stock.turn, stock.grid.front(behind)))
+  back = if layout.back_plate is some(plate) {
+    stock.grid.back(stock.turn, stock.grid.front(@back_plates[plate].backs))
+  } else {
+    stock.grid.back(stock.turn, front)
+  }
+
+  (front, back)
 }
 
 // No card gets the wrong paper or finish, so two that need different ones never share a sheet.

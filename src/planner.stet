@@ -184,7 +184,8 @@ fn Batch.ways_to_print(self, effort: Effort) -> List<List<Pattern>> {
   if @terms.has_savings() { found = @with_savings(found, effort) }
 
   var ways = List<List<Pattern>>(), shown = List<Candidate>()
-  for way in @pricing.cheapest_of_each_size(found) {
+  found = @pricing.cheapest_of_each_size(found)
+  for way in take found {
     candidate = @pricing.candidate(way)
     if not candidate.is_worth_showing(@terms, shown) { continue }
     shown.push(candidate)

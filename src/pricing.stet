@@ -80,13 +80,13 @@ pub fn Pricing.candidate(self, way: [Pattern]) -> Candidate {
 }
 
 // Puts the best way first.
-pub fn Pricing.ranked(self, ways: [List<Pattern>]) -> List<List<Pattern>> {
+pub fn Pricing.ranked(self, take ways: List<List<Pattern>>) -> List<List<Pattern>> {
   ranks = List.filled_by(ways.size, at => (@candidate(ways[at]).rank(@quote.stock), at))
-  ranks.sorted().map(((_, at)) => ways[at])
+  ranks.sorted().map(((_, at)) => replace(edit ways[at], []))
 }
 
 // Keeps the best way for each number of layouts, with the fewest first.
-pub fn Pricing.cheapest_of_each_size(self, ways: [List<Pattern>]) -> List<List<Pattern>> {
+pub fn Pricing.cheapest_of_each_size(self, take ways: List<List<Pattern>>) -> List<List<Pattern>> {
   var kept = @ranked(ways)
   kept.sort_by(way => way.size)
   kept.dedup_by(way => way.size)
