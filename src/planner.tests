@@ -1,5 +1,5 @@
 import ./games { Game }
-import ./job { Card, Deck, Price }
+import ./job { Break, Card, Deck, Price }
 import ./job_file
 import ./models { covers }
 import ./samples { linen, small_job }
@@ -97,4 +97,11 @@ test "a job with the largest counts and prices is planned" {
   }
 
   expect plan_job(job, 1).plan.demand.needed == [billion, billion, 1]
+
+  breaks: List<Break> = [
+    Break { length: 2, price: 999_999_999 },
+    Break { length: billion, price: 0 },
+  ]
+  quoted = Job { ..job, stocks: [Stock { ..stock, back_plate_price: 1_000_000_000, breaks }] }
+  expect plan_job(quoted, 1).plan.layouts.all(layout => layout.run >= billion)
 }

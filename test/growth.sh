@@ -2,14 +2,18 @@
 # Checks that the time grows in step with the job, whatever it is that the job has more of.
 set -eu
 
-# Takes the numbers of stocks, decks, cards in each deck, pledges and unknown settings.
+# Takes the numbers of stocks, decks, cards in each deck, pledges, unknown settings and price
+# breaks. A job with breaks has separate plate prices too.
 job() {
-  awk -v stocks="$1" -v decks="$2" -v cards="$3" -v pledges="$4" -v settings="$5" 'BEGIN {
+  awk -v stocks="$1" -v decks="$2" -v cards="$3" -v pledges="$4" -v settings="$5" \
+    -v breaks="${6:-0}" 'BEGIN {
     print "spoilage = 0%"
     for (setting = 0; setting < settings; setting++) print "key" setting " = 1"
     for (stock = 0; stock < stocks; stock++) {
       print "[stock S" stock "]\npaper = p\nfinish = f\nturn = left-right"
-      print "columns = 2\nrows = 1\nplate price = 100\nsheet price = 1"
+      print "columns = 2\nrows = 1\nsheet price = 1"
+      print (breaks ? "front plate price = 60\nback plate price = 40" : "plate price = 100")
+      for (run = breaks + 1; run > 1; run--) print "sheet price from " run " = 0.9"
     }
     for (deck = 0; deck < decks; deck++) {
       print "[deck D" deck "]\nstock = S0\nspares = 1"
@@ -48,5 +52,6 @@ done <<JOBS
 0  1 N 1 N 0
 0  N 1 N 1 0
 1  1 1 1 1 N
+0  1 1 N 1 0 N
 JOBS
 exit "$failed"

@@ -51,6 +51,21 @@ job 100 100 1 0 0.0001 240000000 | "$PROGRAM" > plan
 expect_cards 10000
 expect_surplus_within 0
 
+# Gives a job two breaks and separate plates, and one card in five a back of its own.
+quoted() {
+  awk -v price="$1" '
+    /^plate price/ { print "front " $0; $0 = "back " $0 }
+    /^sheet price/ { print "sheet price from 2000 = " price "\nsheet price from 1000000000 = " price / 2 }
+    /x C[0-9]*[05]$/ { $0 = $0 " | back = Own" NR }
+    { print }'
+}
+
+job 1000 100 3 150 0.5 30000 | quoted 0.4 | timeout 120 "$PROGRAM" --effort 1 > plan
+expect_cards 100000
+
+job 100 100 50 1000000000 1000000000 240000000 | quoted 900000000 | "$PROGRAM" --effort 1 > plan
+expect_cards 10000
+
 # The most copies for which the plain plan is worked out, each on a layout of its own.
 job 1 1 1 100 0.5 1000 | sed 's/^. x C1$/1000000 x C1/' | "$PROGRAM" > plan
 grep -qE '^  Total +1 +129,000,000 +129,000,000 +0 ' plan

@@ -1,0 +1,50 @@
+#!/bin/sh
+# Holds the cost of games that are planned from a real quote, at the default effort.
+set -eu
+
+cost() { tr -d , < plan | awk '$1 == "Total" { print $6; exit }'; }
+
+# Takes a name for the job on standard input, and the most that it may cost.
+expect_cost() {
+  timeout 120 "$PROGRAM" > plan
+  awk "BEGIN { exit !($(cost) <= $2) }" || { echo "$1 costs $(cost), not $2" >&2; exit 1; }
+}
+
+example="$(dirname "$0")/../examples/emberfall.txt"
+awk '{ print } $0 == "sheet price = 0.38" {
+  print "sheet price from 1000 = 0.32\nsheet price from 2000 = 0.27"
+}' "$example" > breaks.txt
+expect_cost "Emberfall with breaks" 2799.35 < breaks.txt
+
+awk '$0 == "plate price = 160" { $0 = "front plate price = 90\nback plate price = 70" } { print }' \
+  breaks.txt | expect_cost "Emberfall with both savings" 2729.35
+
+# Takes the columns, the rows, and how often a card has a back of its own. There are 300 cards.
+game() {
+  awk -v columns="$1" -v rows="$2" -v every="$3" 'BEGIN {
+    sheet = columns * rows / 50
+    print "spoilage = 3%\n[stock S]\npaper = p\nfinish = f\nturn = left-right"
+    print "columns = " columns "\nrows = " rows "\nminimum run = 250\nrun step = 25"
+    print "front plate price = 80\nback plate price = 70\nsheet price = " sheet
+    print "sheet price from 1000 = " 0.85 * sheet "\nsheet price from 2500 = " 0.7 * sheet
+    split("120,80,70,30", size, ",")
+    split("1600,850,480,1320", wanted, ",")
+    for (deck = 1; deck <= 4; deck++) {
+      print "[pledge P" deck "]\nbackers = " wanted[deck] "\n1 x D" deck
+      print "[deck D" deck "]\nstock = S\nback = B" deck
+      for (card = 1; card <= size[deck]; card++) {
+        print 1 + (card * card + deck) % 13 % 3 " x C" card \
+          (card % every ? "" : " | back = B" deck "-" card)
+      }
+    }
+  }'
+}
+
+# `known` is what the search has found before, and a sound change may move it a little.
+while read -r columns rows every known; do
+  game "$columns" "$rows" "$every" | expect_cost "300 cards on $columns x $rows" "1.02 * $known"
+done <<GAMES
+ 6  3 999 12973.20
+ 6  4  20 12738.20
+11 10  20 12279.50
+GAMES
