@@ -18,8 +18,9 @@ None.
 ## Other rules
 - Spoilage is a share of what's pledged, added on top and rounded up to whole decks: 5% on 1,000 decks prints 1,050.
 - Spares are that allowance plus the deck's fixed extra decks.
-- Every sheet of a layout costs the price of the largest break that its own run reaches. Runs aren't added together.
 - Layouts share back plates only on a stock that prices them apart. There are never two where one has room to serve the layouts of both, even if they're free.
+- A shared plate has every b1, then every b2 and so on, behind the front's positions in reading order. A layout's cards take the first positions with their back, in card order. Back plates are numbered through the whole plan, in order of first use.
+- A front or back plate price alongside `plate price` is a mistake at the `plate price` line. Otherwise one without the other is a mistake at the stock's heading.
 - A plan never costs more than the plan for the same job with no breaks and the two plate prices added, once that plan's runs are charged at the breaks.
 - A break's length is written like any other count, with no commas. Lengths are compared as numbers, so `from 01000` repeats `from 1000`.
 - A break may lie below the minimum run or between two steps, and may leave the price as it was. It's checked like any other.

@@ -39,13 +39,27 @@ There can be any number of each section, in any order. A line that begins with `
 | | `columns`, `rows` | How many cards fit on a sheet |
 | | `turn` | How the printer turns a sheet to print its back: `left-right` or `top-bottom` |
 | | `plate price` | The price of setting up one layout, for both sides |
+| | `front plate price`, `back plate price` | Both of these may stand in place of `plate price`, so that layouts can share a back plate |
 | | `sheet price` | The price of one printed sheet |
+| | `sheet price from 1000` | Optional, and there can be any number. The price of every sheet in a run at least this long |
 | | `minimum run`, `run step` | Optional. Each run is at least the minimum, and a multiple of the step |
 | `[deck]` | `stock`, `back` | These apply to each card that doesn't give its own after a `\|`. A deck can leave one out if all of its cards give it |
 | | `spares` | Optional. Extra decks on top of the spoilage allowance |
 | | `4 x Goblin` | A card, and how many of it go in one deck |
 | `[pledge]` | `backers` | How many people chose this pledge or add-on |
 | | `1 x Base` | A deck, and how many of it each of them gets |
+
+### Price breaks and back plates
+
+    front plate price = 90
+    back plate price = 70
+    sheet price = 0.38
+    sheet price from 1000 = 0.32
+    sheet price from 2000 = 0.27
+
+Every sheet of a layout costs the price of the largest break that its own run reaches, so a run is made longer than it needs to be if that's cheaper. Breaks can come in any order. One is a mistake if its length isn't a whole number from 2 to 1000000000, if it repeats a length, or if it raises the price.
+
+With separate plate prices, each layout pays for a front plate, and each back plate is paid for once, however many of the stock's layouts use it. On a shared plate the cards are grouped by their backs, and a blank may have a back behind it. That's still a blank, with no pile and no surplus.
 
 ### Slips in a name
 
@@ -61,11 +75,14 @@ Other slips, such as `6 x Spark, 4x Cinder`, are still read as one name, so **ch
 ## The plan
 
 - **Summary:** the layouts, sheets, surplus and cost for each stock.
-- **Best found:** the cost of other ways that were found, with fewer layouts, or with more where they save sheets. There isn't always one of each.
-- **Each layout:** its run length, its front and its back, and how to label the piles once it's cut. Each side is drawn as you'd see it when facing that side, and `-` is a blank. The printer has to center the grid on the sheet, and turn the sheet as the plan says.
+- **Best found:** the cost of other ways that were found, with fewer layouts, or with more where they save sheets. There isn't always one of each. With breaks or separate plates, a way is listed only if its Printing, or its Cost, is lower than in every row above.
+- **Bill:** for a stock with breaks or separate plates, the count, price and cost of its plates and of each layout's sheets.
+- **Each layout:** its run length, any back plate to make or reuse, its front and its back, and how to label the piles once it's cut. Each side is drawn as you'd see it when facing that side, and `-` is a blank. The printer has to center the grid on the sheet, and turn the sheet as the plan says.
 - **Each deck:** which piles hold each card, how many are needed, and how many are surplus.
 
-The plan is the cheapest that the search finds, which may not be the cheapest there is. Unless a stock lists over a million copies, it costs no more than the plain plan, which gives each copy of a card its own position, in order of quantity. On four cores, a stock with 200 cards takes about a second, and one with 100,000 takes about five. `--effort 100` searches ten times as long as the default, which may save another percent or two on a large game. The same job and effort always give the same plan.
+The plan is the cheapest that the search finds, which may not be the cheapest there is. Ties go to fewer layouts, and then to fewer sheets. Unless a stock lists over a million copies, it costs no more than the plain plan, which gives each copy of a card its own position, in order of quantity. On four cores, a stock with 200 cards takes about a second, and one with 100,000 takes about five. `--effort 100` searches ten times as long as the default, which may save another percent or two on a large game. The same job and effort always give the same plan.
+
+A stock with breaks or separate plates is first planned as if it had no breaks and the two plate prices added. A second search goes on from there, so the savings never make a plan dearer. The two take about three times as long as one, which is 2 to 8 seconds for 300 cards.
 
 ## How sure it is
 
@@ -74,19 +91,23 @@ The plan is the cheapest that the search finds, which may not be the cheapest th
 - The number needed of each card is its copies per deck, times the pledged decks with their spoilage allowance and spares.
 - A job that has been read is refused just when it needs more than a billion of one card, and the refusal names a deck that does.
 - Each card's surplus is exactly what the layouts and runs yield, less what's needed.
-- Both sides of a layout have just the sheet's rows and columns. For either way of turning the sheet, the code behind each card is the code of its own back, and a blank has a blank behind it. Two cards share a back's code just when they have the same back, and no two share a code on the front.
-- The total cost is exactly each layout's plates plus its sheets.
-- Of the ways that are shown to print a stock, exactly one is chosen. None is cheaper, and none that costs the same has fewer layouts. The row marked "chosen" has the number of layouts and of sheets that the plan prints on that stock.
+- Both sides of a layout have just the sheet's rows and columns. For either way of turning the sheet, the code behind each card is the code of its own back. A layout with a separate back plate shows just that plate as its back, and on any other a blank has a blank behind it. Two cards share a back's code just when they have the same back, and no two share a code on the front.
+- The total cost is exactly what the quote charges: each plate once, and each run at the price of the largest break that it reaches.
+- Of the ways that are shown to print a stock, exactly one is chosen. None is cheaper, and none that costs the same has fewer layouts, or as many layouts and fewer sheets. The row marked "chosen" has the number of layouts and of sheets that the plan prints on that stock, and that way was priced from the plan's own runs and back plates.
 
 **Checked on every run,** before anything is printed. The check is proved to accept just the plans that keep these rules, and the program would stop sooner than print another.
 - Every card is printed in at least the quantity needed.
 - Every card is on its own stock, so cards that need different paper or finishes never share a sheet.
 - Each layout fits its sheet, and each run meets the printer's minimum and step.
+- No layout would cost less at a longer run that the printer takes.
+- A layout has a separate back plate just when its stock prices one. Every card has its own back behind it on that plate, no plate serves two stocks, and none goes unused.
 
 **Only tested**
-- Reading the job file, including the refusal of slips. Tests run a card or a setting onto each line of each deck in generated jobs, and misspell each stock that those jobs name.
-- Writing the plan as text. The proofs stop at the numbers and at the code in each position. They don't cover setting those out in tables, the summary's counts and each stock's cost in it, the words on how to turn the sheet and which way up the backs go, the key that names each code, or the sorting instructions. A test follows printed plans, turning, cutting and gathering as they say, and checks all of these against the job. Its generated jobs have two stocks, up to four decks and sheets of up to 120 cards.
+- Reading the job file, including the refusal of slips and of mistakes in a quote. Tests run a card or a setting onto each line of each deck in generated jobs, and misspell each stock that those jobs name.
+- Writing the plan as text. The proofs stop at the numbers and at the code in each position. They don't cover setting those out in tables, the summary's counts and each stock's cost in it, the bills, the words on which back plate to make or reuse, how to turn the sheet and which way up the backs go, the key that names each code, or the sorting instructions. A test follows printed plans, turning, cutting and gathering as they say, and checks all of these against the job. Its generated jobs have two stocks, up to four decks and sheets of up to 120 cards, with and without breaks and separate plates.
 - That a position which would only make surplus is left blank.
+- That there are never two back plates where one has room, that a plate holds no more backs than its layouts need, and the order of the plates and of the cards on them.
 - That the search finishes with a plan, without a crash. It's tried on the largest counts, prices and sheets, and the time has to grow about in step with the job.
 - That the plan is a cheap one. It's compared with an exhaustive search on small jobs, and with published optimums. Generated games, among them decks that fill whole sheets, have to cost no more than the plain plan. So do eight games of 100 to 300 cards, which also have to stay within 3% above their recorded costs.
-- That the ways which aren't chosen would cover the demand too. Only the chosen one is checked on every run.
+- That a plan with breaks or separate plates is a cheap one, and costs no more than the plan without them would at the breaks. Small jobs are compared with an exhaustive search of up to three layouts, and three games of 300 cards have to stay within 2% above their recorded costs.
+- That the ways which aren't chosen would cover the demand and fit their back plates too. Only the chosen one is checked on every run.
