@@ -82,7 +82,7 @@ Other slips, such as `6 x Spark, 4x Cinder`, are still read as one name, so **ch
 
 The plan is the cheapest that the search finds, which may not be the cheapest there is. Ties go to fewer layouts, and then to fewer sheets. Unless a stock lists over a million copies, it costs no more than the plain plan, which gives each copy of a card its own position, in order of quantity. On four cores, a stock with 200 cards takes about a second, and one with 100,000 takes about five. `--effort 100` searches ten times as long as the default, which may save another percent or two on a large game. The same job and effort always give the same plan.
 
-A stock with breaks or separate plates is first planned as if it had no breaks and the two plate prices added. A second search goes on from there, so the savings never make a plan dearer. The two take about three times as long as one, which is 2 to 8 seconds for 300 cards.
+A stock with breaks or separate plates is first planned as if it had no breaks and the two plate prices added. A second search goes on from there, so the savings never make a plan dearer. The two take about three times as long as one, which is 2 to 10 seconds for 300 cards.
 
 ## How sure it is
 
