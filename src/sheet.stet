@@ -46,6 +46,10 @@ pub spec fn Grid.is_same_paper(
 }
 
 pub fn card_at(cards: [Size?], position: Int) -> Size? {
+  // The claims on both sides of a sheet rest on these.
+  claim if cards.get(position) is some(listed) { result == listed }
+  claim if cards.get(position) is none { result is none }
+
   if 0 <= position < cards.size { cards[position] } else { none }
 }
 
