@@ -14,12 +14,15 @@ None.
 8. Every stock that a job names is one that it defines, or the job is refused.
 9. If one card's line, written as `4 x Cinder`, runs onto the end of a card's name or a back, the job is refused, and there's never a plan without that card.
 10. No layout would cost less at a longer run that the printer takes.
+11. With `fill blanks = yes`, no position on that stock is left blank.
+12. Filling is free and disturbs nothing: the runs, the numbers of plates, the costs, BEST FOUND and BILL are as they'd be without it, and no card moves.
+13. A stock without `fill blanks = yes` is never filled, so a job with none gets exactly the plan that the search laid out.
 
 ## Other rules
 - Spoilage is a share of what's pledged, added on top and rounded up to whole decks: 5% on 1,000 decks prints 1,050.
 - Spares are that allowance plus the deck's fixed extra decks.
 - Layouts share back plates only on a stock that prices them apart. There are never two where one has room to serve the layouts of both, even if they're free.
-- A shared plate has every b1, then every b2 and so on, behind the front's positions in reading order. A layout's cards take the first positions with their back, in card order. Back plates are numbered through the whole plan, in order of first use.
+- Before any blanks are filled, a shared plate has every b1, then every b2 and so on, behind the front's positions in reading order. A layout's cards take the first positions with their back, in card order. Back plates are numbered through the whole plan, in order of first use.
 - A front or back plate price alongside `plate price` is a mistake at the `plate price` line. Otherwise one without the other is a mistake at the stock's heading.
 - A plan never costs more than the plan for the same job with no breaks and the two plate prices added, once that plan's runs are charged at the breaks.
 - A break's length is written like any other count, with no commas. Lengths are compared as numbers, so `from 01000` repeats `from 1000`.
@@ -30,7 +33,9 @@ None.
 - A name that's listed twice, an unknown setting and a setting below a section's list are mistakes, and no plan is printed.
 - In README.md's rule on slips, a digit is 0 to 9, as in a count. A space is any Unicode space, such as a no-break one, and a letter is one of any alphabet, with its accents.
 - Lines end with LF or CR LF. Any other line break within a line is a mistake, even in a comment.
-- A position that would only make surplus is left blank, and blanks don't count as surplus.
+- A position that would only make surplus is left blank, unless its stock fills blanks, and blanks don't count as surplus.
+- The cards that could fill a blank are the stock's own, from decks that are printed. If the layout's back plate has a back there, only the cards with that back could.
+- Where a back plate has nothing behind a blank, the first layout that uses it picks a card with any back. That back is added to the plate, and binds the later layouts that share it.
 - Of two plans that cost the same, the one with fewer layouts is chosen, and then the one with fewer sheets. So a run is lengthened to a break only if that's cheaper.
 - A deck with no backers and no spares isn't printed, and the plan says so.
 - When a sheet is turned top to bottom, its backs are printed upside down, so that a cut card is upright on both sides when it's turned like a page.
