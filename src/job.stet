@@ -30,6 +30,7 @@ pub data Stock {
   breaks: Breaks = [],
   minimum_run: PositiveCount = 1,
   run_step: PositiveCount = 1,  // Every run is a multiple of this.
+  fills_blanks: Bool = false,
 }
 
 // Whether the cost depends on more than the numbers of layouts and of sheets.

@@ -81,6 +81,14 @@ fn turn(setting: Setting) -> Turn {
     else fail must_be(setting, "left-right or top-bottom")
 }
 
+fn is_yes(setting: Setting) -> Bool {
+  match setting.value.lower_ascii() {
+    "yes" => true
+    "no" => false
+    else => fail must_be(setting, "yes or no")
+  }
+}
+
 // The names of one kind of thing, numbered in the order they were added.
 type Names { kind: Text, indexes: Map<Text, Size> = Map() }
 
@@ -164,6 +172,7 @@ fn read_stock(section: Section) -> Stock {
     break_key,
     "minimum run",
     "run step",
+    "fill blanks",
   ])
   (paper, finish) = (form.required("paper").value, form.required("finish").value)
   grid = Grid { columns: extent(form.required("columns")), rows: extent(form.required("rows")) }
@@ -186,6 +195,7 @@ fn read_stock(section: Section) -> Stock {
       1
     },
     run_step: if form.optional("run step") is some(given) { positive_count(given) } else { 1 },
+    fills_blanks: form.optional("fill blanks") is some(given) and is_yes(given),
   }
 }
 

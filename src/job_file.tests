@@ -70,6 +70,20 @@ test "a plate price for one side needs the other" {
     == "line 3: the stock Linen needs a setting for '{missing} plate price'"
 }
 
+test "a stock fills its blanks only if it says yes, in any case" {
+  (value, fills) = each(("yes", true), ("Yes", true), ("YES", true), ("no", false), ("nO", false))
+  stocks = parse(small_job_file + "\nFill Blanks = {value}").stocks
+  expect stocks.map(stock => stock.fills_blanks) == [false, fills]
+}
+
+test "fill blanks takes only yes or no, and belongs to a stock" {
+  value = each("Phoenix", "y", "true", "1", "yes please")
+  expect mistake("0.50", "0.50\nfill blanks = {value}")
+    == "line 11: fill blanks must be yes or no, not '{value}'"
+  expect mistake("0.50", "0.50\nfill blanks =") == "line 11: 'fill blanks' has no value"
+  expect mistake("spares = 10", "fill blanks = yes").starts_with("line 29: 'fill blanks' isn't")
+}
+
 test "a missing or misspelled setting is refused" {
   expect mistake("spoilage = 10%", "")
     == "line 1: the top of the file needs a setting for 'spoilage'"
