@@ -8,6 +8,7 @@ const small_plan: Str = embed "../test/small_plan.txt"
 const real_names: Str = embed "../test/real_names.txt"
 const real_names_plan: Str = embed "../test/real_names_plan.txt"
 const quotes = embed "../test/quotes/"
+const filled = embed "../test/filled/"
 
 fn with_tool(scene: fn()) {
   scenarios.run(main, autostart: false, files: [("job.txt", small_job_file)], scene)
@@ -95,10 +96,11 @@ test "real names that only come near to a slip are printed in full" with scenari
   })
 }
 
-fn quote_file(name: Str) -> Text {
-  (quotes.first_where(file => file.0 == "{name}.txt")
-    else panic("there's no {name}")).1.utf8_lossy()
+fn text_in(files: [(Str, [u8])], name: Str) -> Text {
+  (files.first_where(file => file.0 == "{name}.txt") else panic("there's no {name}")).1.utf8_lossy()
 }
+
+fn quote_file(name: Str) -> Text { text_in(quotes, name) }
 
 test "a job with a real quote gets its plan and its bill" with scenarios {
   name = each("longer_run", "fewer_layouts", "both_savings", "shared_plate", "three_stocks")
@@ -120,6 +122,24 @@ test "a mistake in a quote is refused at its line" with scenarios {
     run = run_command("", input: quote_file("both_savings").replace(before, after))
     expect run.exit_code == 1 and run.stdout == ""
     expect run.stderr.starts_with("cardplan: line {line}:")
+  })
+}
+
+test "a stock that fills its blanks shows them like any other position" with scenarios {
+  name = each("promos", "mixed_backs", "two_layouts", "two_stocks", "longer_run")
+  with_tool(() => {
+    expect run_command("", input: text_in(filled, name))
+      == CommandResult { stdout: text_in(filled, "{name}_plan") }
+  })
+}
+
+test "naming a card to fill the blanks is refused at its line" with scenarios {
+  with_tool(() => {
+    expect run_command("", input: text_in(filled, "promos").replace("= yes", "= Phoenix"))
+      == CommandResult {
+        exit_code: 1,
+        stderr: "cardplan: line 12: fill blanks must be yes or no, not 'Phoenix'\n",
+      }
   })
 }
 

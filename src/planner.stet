@@ -8,6 +8,7 @@ import ./choice {
 import ./contest { run_contest }
 import ./demand { Demand, is_within_limits }
 import ./draft { Draft }
+import ./filling { with_blanks_filled }
 import ./job { Job, Stock }
 import ./pattern { Need, Pattern }
 import ./plan { BackPlate, Layout, Plan }
@@ -253,5 +254,5 @@ pub fn plan_job(job: Job, effort: Effort) -> Outcome {
     panic("the search broke a rule: {fault.name}")
   }
 
-  Outcome { plan, candidates }
+  Outcome { plan: with_blanks_filled(plan), candidates }
 }
