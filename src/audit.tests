@@ -58,13 +58,18 @@ fn Plate.holds(self, back: Int) -> Int { @backs.count(other => other == back) }
 // Whether the codes are in order, with the blanks last.
 fn is_in_order(codes: [Int]) -> Bool { codes.map(code => (code == 0, code)).is_sorted() }
 
+// A layout as it's drawn, with lists like a Plate's. `plate` is the number of any back plate.
+data Drawn { stock: Int, run: Int, plate: Int?, front: List<Int>, backs: List<Int> }
+
 type Audit {
   game: Game,
+  fills: [Bool; 2],  // whether each stock fills its blanks
   cards: List<Wanted>,
   tallies: List<Tally>,
   piles: Map<Text, Pile> = Map(),  // those that are cut and not yet gathered
   backs: Map<Text, Text> = Map(),  // the back that each code has stood for
   plates: List<Plate> = [],
+  layouts: List<Drawn> = [],
   gathered: List<Int> = [],
   decks: List<Int> = [],
 }
@@ -94,10 +99,12 @@ fn Audit.mount_plate(edit self, stock: Int, instruction: Str, front: [Int], back
 fn Audit.check_plates(self) {
   codes = @backs.map((code, _) => number(code))
   for at, plate in @plates {
-    expect is_in_order(if plate.fronts is [only] { only } else { plate.backs })
+    is_filled = @fills[plate.stock]
+    expect is_filled or is_in_order(if plate.fronts is [only] { only } else { plate.backs })
     for back in codes {
       uses = plate.fronts.map(front => plate.before(front, back))
-      expect uses.all(cards => is_in_order(cards)) and uses.any(cards => not cards.has(0))
+      expect is_filled or uses.all(cards => is_in_order(cards))
+      expect uses.any(cards => not cards.has(0))
     }
 
     for other in @plates[..at] {
@@ -178,8 +185,12 @@ fn Audit.print_layout(edit self, paragraphs: [Str]) {
   if notes.get(3) is some(instruction) {
     @mount_plate(stock, instruction, front_codes, back_codes)
   } else {
-    expect is_in_order(front_codes)
+    expect @fills[stock] or is_in_order(front_codes)
   }
+
+  if @fills[stock] { expect not front_codes.has(0) }
+  plate = notes.get(3).map(instruction => number(instruction))
+  @layouts.push(Drawn { stock, run, plate, front: front_codes, backs: back_codes })
 
   edit tally = @tallies[stock]
   tally.layouts += 1
@@ -209,7 +220,7 @@ fn Audit.gather(edit self, deck: Int, line: [Text]) {
   expect line[2..6].map(word => number(word)) == [card.copies, card.needed, sizes.sum(), surplus]
 
   // A pile that could all be set aside should have been left blank.
-  expect sizes.all(size => size > surplus)
+  expect @fills[card.stock] or sizes.all(size => size > surplus)
 
   @gathered.push(index)
   @tallies[card.stock].needed += card.needed
@@ -318,8 +329,8 @@ fn Audit.check_summary(self, paragraph: Str) {
   check_summary_row(total, "Total", @tallies)
 }
 
-pub fn audit(game: Game, output: Str) {
-  var state = Audit { game, cards: game.cards(), tallies: game.stocks.map(_ => Tally {}) }
+fn follow(game: Game, fills: [Bool; 2], output: Str) -> Audit {
+  var state = Audit { game, fills, cards: game.cards(), tallies: game.stocks.map(_ => Tally {}) }
   paragraphs = output.split_text("\n\n").list()
   for at, paragraph in paragraphs {
     if paragraph.starts_with("LAYOUT") { state.print_layout(paragraphs[at..at + 4]) }
@@ -339,4 +350,54 @@ pub fn audit(game: Game, output: Str) {
   for paragraph in paragraphs {
     if paragraph.starts_with("BEST FOUND") { state.check_choice(paragraph) }
   }
+
+  state
+}
+
+pub fn audit(game: Game, output: Str) { _ = follow(game, [false, false], output) }
+
+// Fills the blanks in the slow and obvious way, by trying every card in each.
+fn Audit.filled_layouts(self, fills: [Bool; 2]) -> List<Drawn> {
+  var layouts = copy @layouts, back_codes = Map<Text, Int>()
+  for code, back in @backs { back_codes[back] = number(code) }
+
+  var surplus = List.filled_by(@cards.size, card => {
+    @layouts.sum(one => one.run * one.front.count(code => code == card + 1)) - @cards[card].needed
+  })
+
+  for index, layout in @layouts {
+    for at, code in layout.front {
+      if code != 0 or not fills[layout.stock] { continue }
+      behind = layouts[index].backs[at]
+      could_go = List.filled_by(@cards.size, card => card).filter(card => {
+        @cards[card].stock == layout.stock
+          and @cards[card].needed > 0
+          and (behind == 0 or behind == back_codes[@cards[card].back])
+      })
+
+      chosen = could_go.min_by(card => (surplus[card], card)) else panic("no card could go there")
+      surplus[chosen] += layout.run
+      layouts[index].front[at] = chosen + 1
+      for other, edit drawn in layouts {
+        if other == index or (layout.plate is not none and drawn.plate == layout.plate) {
+          drawn.backs[at] = back_codes[@cards[chosen].back]
+        }
+      }
+    }
+  }
+
+  layouts
+}
+
+fn comparisons_and_bills(output: Str) -> List<Str> {
+  output.split_text("\n\n").filter(one => one.starts_with("BEST FOUND") or one.starts_with("BILL"))
+}
+
+// `before` is the plan with its blanks, and `after` is the plan once the stocks in `fills` ask to
+// have them filled.
+pub fn audit_filling(game: Game, fills: [Bool; 2], before: Str, after: Str) {
+  expect follow(game, fills, after).layouts
+    == follow(game, [false, false], before).filled_layouts(fills)
+  expect comparisons_and_bills(after) == comparisons_and_bills(before)
+  if not fills.has(true) { expect after == before }
 }

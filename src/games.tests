@@ -152,6 +152,35 @@ pub fn Game.of_full_sheets(seed: u64) -> Game {
   Game { spoilage: 0, stocks: [terms, terms], decks, tiers: [], has_pledges_first: false }
 }
 
+// Draws a small game whose back plates cost far more than its fronts. Its layouts then tend to
+// share plates, and to have blanks both with and without a back behind them.
+pub fn Game.of_shared_plates(seed: u64) -> Game {
+  var rng = random.new(seed)
+  terms = Terms {
+    sheet: Sheet { columns: rng.between(2, 4), rows: rng.between(2, 3) },
+    tumbles: rng.chance(0.5),
+    plate_price: 400_0000,
+    back_share: 99,
+    sheet_price: 5000,
+    minimum: rng.between(200, 500),
+    step: 50,
+  }
+
+  decks = Art.all.map(back => {
+    designs = List.filled_by(rng.between(1, 6), _ => {
+      Design {
+        copies: rng.between(1, 2),
+        stock: if rng.chance(0.1) { 0 } else { none },
+        back: none,
+      }
+    })
+
+    DeckList { stock: 1, back, is_spelled_out: false, spares: 100 * rng.between(0, 8), designs }
+  })
+
+  Game { spoilage: 0, stocks: [terms, terms], decks, tiers: [], has_pledges_first: false }
+}
+
 fn decimal(units: Int, places: Int) -> Text {
   one = Int(10).pow(places)
   var digits = (units % one).zero_pad(places)

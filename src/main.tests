@@ -1,6 +1,6 @@
 // These tests run the real main on a simulated machine.
 import server/scenarios { CommandResult, run_command, start_command }
-import ./audit { audit }
+import ./audit { audit, audit_filling }
 import ./games { Art, DeckList, Design, Game, Sheet, Terms, Tier }
 import ./samples { small_job_file }
 
@@ -161,13 +161,13 @@ test "a reader that goes away ends the tool with 141" with scenarios {
   })
 }
 
-fn plan_and_audit(game: Game) {
-  with_tool(() => {
-    run = run_command("--effort 1", input: game.file())
-    expect run.exit_code == 0 and run.stderr == ""
-    audit(game, run.stdout)
-  })
+fn printed_plan(file: Str) -> Text {
+  run = run_command("--effort 1", input: file)
+  expect run.exit_code == 0 and run.stderr == ""
+  run.stdout
 }
+
+fn plan_and_audit(game: Game) { with_tool(() => audit(game, printed_plan(game.file()))) }
 
 test "following the printed plan gives every backer the right cards" (game: Game) with scenarios {
   set_time_limit(120s)
@@ -189,6 +189,29 @@ test "following a plan from a real quote gives the right cards, at the price on 
 test "following a plan from a real quote works for many small games" (game: Game) with scenarios {
   set_time_limit(120s)
   plan_and_audit(game.scaled_down())
+}
+
+fn fill_and_audit(game: Game, fills: [Bool; 2]) {
+  var file = game.file()
+  for stock, is_filled in fills {
+    heading = "[stock s{stock}]"
+    file = file.replace(heading, "{heading}\nfill blanks = {if is_filled { "yes" } else { "no" }}")
+  }
+
+  with_tool(() => audit_filling(game, fills, printed_plan(game.file()), printed_plan(file)))
+}
+
+test "filling gives each blank the right card, and changes nothing else" (
+  game: Game,
+  fills: [Bool; 2],
+) with scenarios {
+  set_time_limit(120s)
+  fill_and_audit(each(game, game.scaled_down()), fills)
+}
+
+test "filling keeps to the back plates that layouts share" (seed: u64) with scenarios {
+  set_time_limit(120s)
+  fill_and_audit(Game.of_shared_plates(seed), [true, true])
 }
 
 // Each of these games takes a few seconds to plan.
