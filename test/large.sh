@@ -66,6 +66,30 @@ expect_cards 100000
 job 100 100 50 1000000000 1000000000 240000000 | quoted 900000000 | "$PROGRAM" --effort 1 > plan
 expect_cards 10000
 
+# Prints the lines that give a run, a plate or a cost, without the summary's surplus.
+orders() {
+  awk '/^SUMMARY/, /^$/ { print $1, $2, $3, $4, $6 } /^(BEST FOUND|BILL|LAYOUT)/, /^$/' plan
+}
+
+# Plans the job on standard input with its blanks and with them filled. It takes the number of cards.
+expect_filled() {
+  tee unfilled.txt | "$PROGRAM" --effort 1 > plan
+  grep -q ' -$' plan
+  orders > before
+  awk '{ print } /^paper/ { print "fill blanks = yes" }' unfilled.txt |
+    timeout 120 "$PROGRAM" --effort 1 > plan
+  if grep -q ' -' plan; then echo "a blank is left"; exit 1; fi
+  orders | cmp - before
+  expect_cards "$1"
+}
+
+minimum_run() { awk -v run="$1" '{ print } /^paper/ { print "minimum run = " run }'; }
+
+# The longest run on the largest sheet, and then tens of thousands of blanks on shared plates.
+job 1 2501 50 150 0.5 300 | minimum_run 1000000000 | expect_filled 2501
+job 300 100 50 0 0.5 30000 | quoted 0.4 | minimum_run 5000 |
+  sed 's/^back plate price.*/back plate price = 1000000/' | expect_filled 30000
+
 # The most copies for which the plain plan is worked out, each on a layout of its own.
 job 1 1 1 100 0.5 1000 | sed 's/^. x C1$/1000000 x C1/' | "$PROGRAM" > plan
 grep -qE '^  Total +1 +129,000,000 +129,000,000 +0 ' plan
