@@ -111,6 +111,18 @@ pub proof fn other_stocks_are_ignored(
   }
 }
 
+// A choice depends on the layouts' stocks and runs, and not on their cards.
+pub proof fn cards_are_ignored(first: [Layout], second: [Layout], stock: Int, terms: Stock) {
+  require first.size == second.size
+  require every at, layout in first {
+    layout.stock == second[at].stock and layout.run == second[at].run
+  }
+
+  claim layouts_on(first, stock) == layouts_on(second, stock)
+  claim sheets_on(first, stock) == sheets_on(second, stock)
+  claim printing_on(first, stock, terms) == printing_on(second, stock, terms)
+}
+
 pub fn find_best(stock: Stock, candidates: [Candidate]) -> Int? {
   claim (result is none) == candidates.is_empty()
   claim if result is some(best) {

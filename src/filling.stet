@@ -1,7 +1,24 @@
 // Fills the blanks of a finished plan, on the stocks that ask for it.
 import ./filler { Filler }
+import ./job { Stock }
 import ./plan { Layout, Plan }
 import ./sheet { card_at }
+
+pub spec fn has_no_unwanted_blank(stock: Stock, layout: Layout) -> Bool {
+  if stock.fills_blanks {
+    every at in 0..stock.grid.columns * stock.grid.rows { card_at(layout.cards, at) is not none }
+  }
+}
+
+// Only blanks have changed, and only on a stock that fills them.
+spec fn is_filled_from(stock: Stock, before: Layout, after: Layout) -> Bool {
+  (after.stock, after.run, after.back_plate) == (before.stock, before.run, before.back_plate)
+    and has_no_unwanted_blank(stock, after)
+    and (stock.fills_blanks or after.cards == before.cards)
+    and every at, card in before.cards {
+      if card is not none { card_at(after.cards, at) == card }
+    }
+}
 
 // `backs` is what the layout's back plate has so far, and is empty if it has no separate one.
 fn filled_front(
@@ -10,6 +27,11 @@ fn filled_front(
   backs: [Size?],
   edit filler: Filler,
 ) -> List<Size?> {
+  require positions >= 0
+  claim result.size == positions and every at, card in result {
+    card is not none and if card_at(layout.cards, at) is some(kept) { card == kept }
+  }
+
   var cards = List<Size?>()
   for at in 0..positions {
     card = card_at(layout.cards, at) else filler.pick(layout.stock, card_at(backs, at), layout.run)
@@ -25,6 +47,18 @@ fn filled_backs(backs: [Size?], front: [Size?]) -> List<Size?> {
 }
 
 pub fn with_blanks_filled(take plan: Plan) -> Plan {
+  claim result.job == old plan.job
+  claim result.layouts.size == (old plan.layouts).size and every at, before in old plan.layouts {
+    is_filled_from(result.job.stocks[before.stock], before, result.layouts[at])
+  }
+
+  claim result.back_plates.size == (old plan.back_plates).size
+    and every at, before in old plan.back_plates { result.back_plates[at].stock == before.stock }
+  claim result.cost() == (old plan).cost()
+  claim if every stock in result.job.stocks { not stock.fills_blanks } {
+    identical(result, old plan)
+  }
+
   if not plan.job.stocks.any(stock => stock.fills_blanks) { return plan }
 
   var filler = Filler(plan), layouts = copy plan.layouts, plates = copy plan.back_plates

@@ -1,5 +1,5 @@
 import ./demand { Demand }
-import ./job { Job, Stock }
+import ./job { Job }
 import ./plan { BackPlate }
 import ./samples { linen, linen_with_back_plates, small_job }
 

@@ -2,13 +2,13 @@
 import parallel
 import random
 import ./choice {
-  Candidate, choice_is_printed, chosen_plates_are_made, find_best, is_best_choice, layouts_on,
-  other_stocks_are_ignored, printing_on, sheets_on,
+  Candidate, cards_are_ignored, choice_is_printed, chosen_plates_are_made, find_best,
+  is_best_choice, layouts_on, other_stocks_are_ignored, printing_on, sheets_on,
 }
 import ./contest { run_contest }
 import ./demand { Demand, is_within_limits }
 import ./draft { Draft }
-import ./filling { with_blanks_filled }
+import ./filling { has_no_unwanted_blank, with_blanks_filled }
 import ./job { Job, Stock }
 import ./pattern { Need, Pattern }
 import ./plan { BackPlate, Layout, Plan }
@@ -33,13 +33,36 @@ const most_plain_copies = 1_000_000
 // How many starts are drawn for a stock whose back plates can differ.
 const drawn_starts = 24
 
+spec fn prints_best_choices(plan: Plan, candidates: [List<Candidate>]) -> Bool {
+  candidates.size == plan.job.stocks.size and every stock in 0..candidates.size {
+    is_best_choice(plan.job.stocks[stock], candidates[stock])
+      and choice_is_printed(candidates[stock], plan.layouts, stock, plan.job.stocks[stock])
+      and chosen_plates_are_made(candidates[stock], plan.back_plates, stock)
+  }
+}
+
 // `candidates` has a list for each of the job's stocks, with the fewest layouts first.
 pub type Outcome { pub readonly plan: Plan, pub readonly candidates: List<List<Candidate>> }
-  claim @candidates.size == @plan.job.stocks.size and every stock in 0..@candidates.size {
-    is_best_choice(@plan.job.stocks[stock], @candidates[stock])
-      and choice_is_printed(@candidates[stock], @plan.layouts, stock, @plan.job.stocks[stock])
-      and chosen_plates_are_made(@candidates[stock], @plan.back_plates, stock)
+  claim prints_best_choices(@plan, @candidates)
+  claim every layout in @plan.layouts {
+    has_no_unwanted_blank(@plan.job.stocks[layout.stock], layout)
   }
+
+// Blanks are filled once everything else is settled, so that they can't sway a choice.
+fn Outcome.filled(take plan: Plan, take candidates: List<List<Candidate>>) -> Outcome {
+  proved require prints_best_choices(plan, candidates)
+  claim result.plan.job == old plan.job and result.candidates == old candidates
+
+  spec unfilled = plan.layouts
+  filled = with_blanks_filled(plan)
+  prove every stock, terms in filled.job.stocks {
+    choice_is_printed(candidates[stock], filled.layouts, stock, terms)
+  } by {
+    cards_are_ignored(unfilled, filled.layouts, stock, terms)
+  }
+
+  Outcome { plan: filled, candidates }
+}
 
 // The way that a stock is printed. It has to have some layouts.
 pub fn Outcome.chosen(self, stock: Size) -> Candidate {
@@ -254,5 +277,5 @@ pub fn plan_job(job: Job, effort: Effort) -> Outcome {
     panic("the search broke a rule: {fault.name}")
   }
 
-  Outcome { plan: with_blanks_filled(plan), candidates }
+  Outcome.filled(plan, candidates)
 }
