@@ -43,6 +43,7 @@ There can be any number of each section, in any order. A line that begins with `
 | | `sheet price` | The price of one printed sheet |
 | | `sheet price from 1000` | Optional, and there can be any number. The price of every sheet in a run at least this long |
 | | `minimum run`, `run step` | Optional. Each run is at least the minimum, and a multiple of the step |
+| | `fill blanks` | Optional. `yes` puts a spare card in every blank position. The default is `no` |
 | `[deck]` | `stock`, `back` | These apply to each card that doesn't give its own after a `\|`. A deck can leave one out if all of its cards give it |
 | | `spares` | Optional. Extra decks on top of the spoilage allowance |
 | | `4 x Goblin` | A card, and how many of it go in one deck |
@@ -60,6 +61,16 @@ There can be any number of each section, in any order. A line that begins with `
 Every sheet of a layout costs the price of the largest break that its own run reaches, so a run is made longer than it needs to be if that's cheaper. Breaks can come in any order. One is a mistake if its length isn't a whole number from 2 to 1000000000, if it repeats a length, or if it raises the price.
 
 With separate plate prices, each layout pays for a front plate, and each back plate is paid for once, however many of the stock's layouts use it. On a shared plate the cards are grouped by their backs, and a blank may have a back behind it. That's still a blank, with no pile and no surplus.
+
+### Filling the blanks
+
+    fill blanks = yes
+
+A position that would only make surplus is normally left blank. With this setting, the stock is planned and laid out as usual, and then every blank gets a card. No card moves, and the runs, the numbers of plates and the costs stay the same. The value is `yes` or `no`, in any case.
+
+Layouts are filled in the order of the plan, and each one's blanks in reading order. A blank gets the stock's card with the smallest surplus so far, and a tie goes to the lowest card number. The card needn't be on that layout already, but its deck has to be one that's printed. It has a pile like any other, and counts toward Printed and Surplus.
+
+On a shared back plate, a blank that has a back behind it can only get a card with that back. Where the plate has nothing, the first layout to use it picks any card, and that card's back goes on the plate for the later layouts too.
 
 ### Slips in a name
 
@@ -94,8 +105,9 @@ A stock with breaks or separate plates is first planned as if it had no breaks a
 - Both sides of a layout have just the sheet's rows and columns. For either way of turning the sheet, the code behind each card is the code of its own back. A layout with a separate back plate shows just that plate as its back, and on any other a blank has a blank behind it. Two cards share a back's code just when they have the same back, and no two share a code on the front.
 - The total cost is exactly what the quote charges: each plate once, and each run at the price of the largest break that it reaches.
 - Of the ways that are shown to print a stock, exactly one is chosen. None is cheaper, and none that costs the same has fewer layouts, or as many layouts and fewer sheets. The row marked "chosen" has the number of layouts and of sheets that the plan prints on that stock, and that way was priced from the plan's own runs and back plates.
+- A stock that fills its blanks has none left. Filling moves no card, and changes no run, no layout's stock, no count of plates and no cost. Each layout keeps the same back plate number, and the ways that are compared stay the same. The layouts of other stocks are left as they were, and so is the whole plan if no stock fills its blanks.
 
-**Checked on every run,** before anything is printed. The check is proved to accept just the plans that keep these rules, and the program would stop sooner than print another.
+**Checked on every run,** before anything is printed, and again once any blanks are filled. The check is proved to accept just the plans that keep these rules, and the program would stop sooner than print another.
 - Every card is printed in at least the quantity needed.
 - Every card is on its own stock, so cards that need different paper or finishes never share a sheet.
 - Each layout fits its sheet, and each run meets the printer's minimum and step.
@@ -105,7 +117,8 @@ A stock with breaks or separate plates is first planned as if it had no breaks a
 **Only tested**
 - Reading the job file, including the refusal of slips and of mistakes in a quote. Tests run a card or a setting onto each line of each deck in generated jobs, and misspell each stock that those jobs name.
 - Writing the plan as text. The proofs stop at the numbers and at the code in each position. They don't cover setting those out in tables, the summary's counts and each stock's cost in it, the bills, the words on which back plate to make or reuse, how to turn the sheet and which way up the backs go, the key that names each code, or the sorting instructions. A test follows printed plans, turning, cutting and gathering as they say, and checks all of these against the job. Its generated jobs have two stocks, up to four decks and sheets of up to 120 cards, with and without breaks and separate plates.
-- That a position which would only make surplus is left blank.
+- That a position which would only make surplus is left blank, on a stock that doesn't fill its blanks.
+- Which card fills each blank, that it's never from a deck that isn't printed, and that filling finishes without a crash. Generated jobs are planned with and without filling. The grids have to match a slow model's, and BEST FOUND and BILL have to read the same.
 - That there are never two back plates where one has room, that a plate holds no more backs than its layouts need, and the order of the plates and of the cards on them.
 - That the search finishes with a plan, without a crash. It's tried on the largest counts, prices and sheets, and the time has to grow about in step with the job.
 - That the plan is a cheap one. It's compared with an exhaustive search on small jobs, and with published optimums. Generated games, among them decks that fill whole sheets, have to cost no more than the plain plan. So do eight games of 100 to 300 cards, which also have to stay within 3% above their recorded costs.
