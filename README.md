@@ -97,17 +97,21 @@ A stock with breaks or separate plates is first planned as if it had no breaks a
 
 ## How sure it is
 
-**Proved,** from the job as it was read, for every run that finishes
+**Proved,** for the job as it was read, whenever the program finishes
 - A deck is refused if it or any of its cards names a stock that isn't among those found in the file. Finding the stocks and the settings is only tested.
-- The number needed of each card is its copies per deck, times the pledged decks with their spoilage allowance and spares.
+- The number needed of each card is its copies per deck, times the decks to make: those pledged, plus the spoilage allowance and the spares.
 - A job that has been read is refused just when it needs more than a billion of one card, and the refusal names a deck that does.
 - Each card's surplus is exactly what the layouts and runs yield, less what's needed.
-- Both sides of a layout have just the sheet's rows and columns. For either way of turning the sheet, the code behind each card is the code of its own back. A layout with a separate back plate shows just that plate as its back, and on any other a blank has a blank behind it. Two cards share a back's code just when they have the same back, and no two share a code on the front.
+- Behind each card is the code of its own back, whichever way the sheet is turned. Both grids have exactly the sheet's rows and columns.
+- A layout with a separate back plate shows that plate as its back. On any other layout, a blank has a blank behind it.
+- Each card has its own code on the front. Two cards share a back's code just when they have the same back.
 - The total cost is exactly what the quote charges: each plate once, and each run at the price of the largest break that it reaches.
-- Of the ways that are shown to print a stock, exactly one is chosen. None is cheaper, and none that costs the same has fewer layouts, or as many layouts and fewer sheets. The row marked "chosen" has the number of layouts and of sheets that the plan prints on that stock, and that way was priced from the plan's own runs and back plates.
-- A stock that fills its blanks has none left. Filling moves no card, and changes no run, no layout's stock, no count of plates and no cost. Each layout keeps the same back plate number, and the ways that are compared stay the same. The layouts of other stocks are left as they were, and so is the whole plan if no stock fills its blanks.
+- Of the ways in a stock's BEST FOUND, exactly one is chosen, and it's the cheapest. A tie goes to fewer layouts, and then to fewer sheets.
+- The chosen way has as many layouts and sheets as the plan prints on that stock, and it's priced from the plan's own runs and plates.
+- A stock with `fill blanks = yes` has no blank left.
+- Filling a plan's blanks moves no card. It doesn't change the runs, the numbers of plates, which plate a layout uses, the cost or the ways in BEST FOUND. It leaves the fronts on other stocks alone, and the whole plan if no stock asks for it. That the setting doesn't sway the search, which comes before the filling, is only tested.
 
-**Checked on every run,** before anything is printed, and again once any blanks are filled. The check is proved to accept just the plans that keep these rules, and the program would stop sooner than print another.
+**Checked for every plan,** before it's shown, and again once any blanks are filled. The check is proved to accept just the plans that keep these rules, and the program would stop sooner than print another.
 - Every card is printed in at least the quantity needed.
 - Every card is on its own stock, so cards that need different paper or finishes never share a sheet.
 - Each layout fits its sheet, and each run meets the printer's minimum and step.
@@ -116,11 +120,11 @@ A stock with breaks or separate plates is first planned as if it had no breaks a
 
 **Only tested**
 - Reading the job file, including the refusal of slips and of mistakes in a quote. Tests run a card or a setting onto each line of each deck in generated jobs, and misspell each stock that those jobs name.
-- Writing the plan as text. The proofs stop at the numbers and at the code in each position. They don't cover setting those out in tables, the summary's counts and each stock's cost in it, the bills, the words on which back plate to make or reuse, how to turn the sheet and which way up the backs go, the key that names each code, or the sorting instructions. A test follows printed plans, turning, cutting and gathering as they say, and checks all of these against the job. Its generated jobs have two stocks, up to four decks and sheets of up to 120 cards, with and without breaks and separate plates.
+- Writing the plan as text. The proofs stop at the numbers and at the code in each position. They don't cover setting those out in tables, the summary's counts and each stock's cost in it, the amounts written in BEST FOUND and the bills, the words on which back plate to make or reuse, how to turn the sheet and which way up the backs go, the key that names each code, or the sorting instructions. A test follows printed plans, turning, cutting and gathering as they say, and checks all of these against the job. Its generated jobs have two stocks, up to four decks and sheets of up to 120 cards, with and without breaks and separate plates.
 - That a position which would only make surplus is left blank, on a stock that doesn't fill its blanks.
 - Which card fills each blank, that it's never from a deck that isn't printed, and that filling finishes without a crash. Generated jobs are planned with and without filling. The grids have to match a slow model's, and BEST FOUND and BILL have to read the same.
 - That there are never two back plates where one has room, that a plate holds no more backs than its layouts need, and the order of the plates and of the cards on them.
 - That the search finishes with a plan, without a crash. It's tried on the largest counts, prices and sheets, and the time has to grow about in step with the job.
 - That the plan is a cheap one. It's compared with an exhaustive search on small jobs, and with published optimums. Generated games, among them decks that fill whole sheets, have to cost no more than the plain plan. So do eight games of 100 to 300 cards, which also have to stay within 3% above their recorded costs.
 - That a plan with breaks or separate plates is a cheap one, and costs no more than the plan without them would at the breaks. Small jobs are compared with an exhaustive search of up to three layouts, and three games of 300 cards have to stay within 2% above their recorded costs.
-- That the ways which aren't chosen would cover the demand and fit their back plates too. Only the chosen one is checked on every run.
+- That the ways which aren't chosen would cover the demand and fit their back plates too. Only the chosen one is checked for every plan.
