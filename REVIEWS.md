@@ -38,3 +38,45 @@ These keep to the written rules, but each exits with 0 and no warning, and could
 - **81 jobs for cheapness,** against a known plan with no waste, or against planning each deck alone and planning on stricter terms. None cost as much as 1% more.
 - **About 30 large or lopsided jobs for speed,** up to 100,000 cards, 2,500 positions, 900,000 listed copies and a back for every card. Apart from the bug, each took under 20 s.
 - **About 90 odd job files:** ways to write a number, Unicode names and spaces, line ends, slips, repeated settings, an empty job, the same job twice, and a plan fed back in. Also a link, a pipe, a folder, a missing file and a full disk. Each was read or refused as README.md and NOTES.md allow.
+
+## 2027-01-08, at 3f8a985
+A second look at the same code, where the first didn't go. No new bug was found.
+
+### For the owner to decide
+These keep to the written rules, and each exits with 0 and no warning.
+
+1. **With separate plates and a back for each deck, an ordinary game can cost 13% more than it needs to.** README.md says that a plan may not be the cheapest, but the only figure that it gives is "another percent or two". This writes a base box and an expansion, with 144 cards in 11 decks:
+
+       stock() {
+         printf '[stock %s]\npaper = p\nfinish = f\ncolumns = 3\nrows = 3\nturn = left-right\n' $1
+         printf 'front plate price = 90\nback plate price = 70\nsheet price = 0.38\n'
+       }
+       box() {
+         name=$1 on=$2 backers=$3 d=0; shift 3
+         for size; do
+           d=$((d + 1))
+           printf '[deck %s]\nstock = %s\nback = %s\n' $name$d $on $name$d
+           seq -f '1 x Card %g' $size
+         done
+         printf '[pledge %s]\nbackers = %s\n' $name $backers; seq -f "1 x $name%g" $d
+       }
+       { echo 'spoilage = 0%'; stock S; stock T
+         box Base S 150  7 7 21 14 7 7
+         box Extra S 50  9 18 36 9 9; } > job.txt
+
+   - **A cheaper plan:** 2,150.00, with one back plate for each box. Each of 7 layouts takes a seventh of every Base deck, and each of 9 takes a ninth of every Extra deck. The program finds that cost itself if `Extra S` is changed to `Extra T`, a second stock on the same terms.
+   - **What it did:** 2,430.00, with as many layouts and sheets, but six back plates. `--effort 100` costs the same, and `--effort 1000` takes 86 s to reach 2,290.00.
+   - **How often:** of 233 games of two to four boxes, 144 cost more than planning each box alone. Half of the 233 were built to fill their sheets exactly, but it shows without that too: `box Base S 100 18 18 18` with `box Extra S 50 12 10 6 18` costs 1,687.94, and 1,562.00 on two stocks.
+2. **A comment at the end of a line becomes part of a back.** In examples/emberfall.txt, `back = Ember # same as Base` in Frostbound makes a second back. So does a zero-width space, or an `é` typed as two characters, and then the plan lists two backs that look alike.
+3. **A dot between thousands is read as a decimal point.** Linen's `plate price = 1,200` is refused, but `1.200` is taken as 1.20, and orders five layouts where a price of 1200 orders two.
+
+### What was tried
+A new checker read the plans of the generated jobs for quantities, backs, runs and cost. It also looked for a run that could be shortened, a position that only makes surplus, and two back plates that would fit on one. It found no fault.
+
+- **116 games at the default effort, each against itself with one change:** the decks reversed, three fewer of one deck, a wider sheet, no minimum or step, or two backs made one. No change that should be free moved the cost the wrong way by as much as 3%.
+- **244 jobs built from a known plan with no waste.** None cost over 4% more than that plan.
+- **441 games with three to eight backs,** against a separate search for their back plates. 42 cost more, by up to 6%, which led to the first item above.
+- **84 jobs against four or ten times the effort,** with nearly free plates, sheets of up to 1,200 cards, steep breaks or lopsided decks. More effort saved at most about 2%, and three times cost more, by under 0.1%.
+- **3,000 small jobs** at `--effort 2`, with up to 40 breaks and with free plates. None crashed or hung.
+- **Other ways to be large:** 100,000 breaks, 300,000 pledges and a name of a million characters each took under 2 s. Stocks take time in step with their number: 11 s for 60, and 105 s for 600.
+- **About 35 odd job files:** comments after a value, headings commented out, lines joined, invisible characters, Turkish and German capitals, right-to-left text and UTF-16. Also wrong options, a closed output, and one job on one, two and four cores, which gave the same plan.
