@@ -19,6 +19,28 @@ expect_cost "Emberfall with breaks" 2799.35 < breaks.txt
 awk '$0 == "plate price = 160" { $0 = "front plate price = 90\nback plate price = 70" } { print }' \
   breaks.txt | expect_cost "Emberfall with both savings" 2729.35
 
+small_sheets() {
+  printf 'spoilage = 0%%\n[stock S]\npaper = p\nfinish = f\ncolumns = 3\nrows = 3\n'
+  printf 'turn = left-right\nfront plate price = 90\nback plate price = 70\nsheet price = 0.38\n'
+}
+
+# Takes a name, how many to make, and the size of each deck. Each deck has its own back.
+box() {
+  name=$1 made=$2 deck=0
+  shift 2
+  for size; do
+    deck=$((deck + 1))
+    printf '[deck %s]\nstock = S\nback = %s\nspares = %s\n' "$name$deck" "$name$deck" "$made"
+    seq -f '1 x Card %g' "$size"
+  done
+}
+
+{ small_sheets; box Base 150 7 7 21 14 7 7; box Extra 50 9 18 36 9 9; } > boxes.txt
+expect_cost "A game whose boxes fill their sheets" 2150 < boxes.txt
+
+{ small_sheets; box Base 100 18 18 18; box Extra 50 12 10 6 18; } |
+  expect_cost "A game of two boxes" 1562
+
 # Takes the columns, the rows, and how often a card has a back of its own. There are 300 cards.
 game() {
   awk -v columns="$1" -v rows="$2" -v every="$3" 'BEGIN {
