@@ -1,9 +1,12 @@
 // Whole jobs with real quotes, planned and compared with what's known about them.
+import random
 import ./games { Game }
-import ./job { Card, Deck, Job, Stock }
+import ./job { Card, Deck, Job, Pledge, Reward, Stock }
 import ./job_file
 import ./models { SmallCount, SmallQuote, needs_of, whole_price }
 import ./planner { plan_job }
+import ./samples { linen, linen_with_breaks }
+import ./sheet { Grid }
 
 type PlatePrice = Int where 0 <= it <= 30
 type Counts = List<SmallCount> where 1 <= it.size <= 4
@@ -68,4 +71,45 @@ test "a plan costs no more than the one without savings would, at the breaks" (d
   })
 
   expect plan_job(job_file.parse(game.file()), 1).plan.cost() <= before
+}
+
+// Draws a game of two to four boxes on one stock, and the same game with a stock for each box.
+fn together_and_apart(seed: u64) -> (Job, Job) {
+  var rng = random.new(seed)
+  stock = Stock {
+    ..(if rng.chance(0.3) { linen_with_breaks() } else { linen() }),
+    grid: Grid { columns: rng.between(2, 3), rows: rng.between(1, 3) },
+    plate_price: whole_price(rng.between(0, 100)),
+    back_plate_price: whole_price(rng.between(0, 100)),
+    minimum_run: [1, 1, 120][rng.below(3)],
+    run_step: [1, 1, 25, 100][rng.below(4)],
+  }
+
+  var numbers = [50, 100, 150, 230, 1100]
+  rng.shuffle(edit numbers)
+
+  // A deck that isn't printed is in no box.
+  var decks: List<Deck> = [Deck { name: "Shelved" }], pledges = List<Pledge>()
+  var cards: List<Card> = [Card { name: "C", back: "3", deck: 0, copies: 1, stock: 0 }]
+  most_copies = rng.between(1, 2)
+  for box, made in numbers[..rng.between(2, 4)] {
+    for _ in 0..rng.between(1, 4) {
+      (deck, backers) = (decks.size, rng.between(0, made))
+      decks.push(Deck { name: "D", spares: made - backers })
+      pledges.push(Pledge { backers, rewards: [Reward { deck, copies: 1 }] })
+      for _ in 0..rng.between(1, 9) {
+        back = if rng.chance(0.05) { "Promo" } else { "{deck}" }
+        cards.push(Card { name: "C", back, deck, copies: rng.between(1, most_copies), stock: box })
+      }
+    }
+  }
+
+  apart = Job { spoilage: 0, stocks: List.filled(4, stock), decks, cards, pledges }
+  (Job { ..apart, cards: cards.map(card => Card { ..card, stock: 0 }) }, apart)
+}
+
+test "giving each box its own stock never saves anything" (seed: u64) {
+  set_time_limit(120s)
+  (together, apart) = together_and_apart(seed)
+  expect plan_job(together, 1).plan.cost() <= plan_job(apart, 1).plan.cost()
 }
