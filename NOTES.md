@@ -17,6 +17,7 @@ None.
 11. With `fill blanks = yes`, no position on that stock is left blank.
 12. Filling is free and disturbs nothing: the runs, the numbers of plates, the costs, BEST FOUND and BILL are as they'd be without it, and no card moves.
 13. A stock without `fill blanks = yes` is never filled, so a job with none gets exactly the plan that the search laid out.
+14. With separate plates and up to four boxes on a stock, I never save by giving each box its own stock on the same terms, at the same effort.
 
 ## Other rules
 - Spoilage is a share of what's pledged, added on top and rounded up to whole decks: 5% on 1,000 decks prints 1,050.
@@ -25,6 +26,7 @@ None.
 - Before any blanks are filled, a shared plate has every b1, then every b2 and so on, behind the front's positions in reading order. A layout's cards take the first positions with their back, in card order. Back plates are numbered through the whole plan, in order of first use.
 - A front or back plate price alongside `plate price` is a mistake at the `plate price` line. Otherwise one without the other is a mistake at the stock's heading.
 - A plan never costs more than the plan for the same job with no breaks and the two plate prices added, once that plan's runs are charged at the breaks.
+- The number that puts a deck in a box includes its spares, and isn't rounded to the run step. A deck with cards on two stocks is in a box on each.
 - A break's length is written like any other count, with no commas. Lengths are compared as numbers, so `from 01000` repeats `from 1000`.
 - A break may lie below the minimum run or between two steps, and may leave the price as it was. It's checked like any other.
 - The same name in two decks is two cards, never pooled.

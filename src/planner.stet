@@ -33,6 +33,9 @@ const most_plain_copies = 1_000_000
 // How many starts are drawn for a stock whose back plates can differ.
 const drawn_starts = 24
 
+// The most boxes that are also planned apart, since each takes a search of its own.
+const most_boxes = 4
+
 spec fn prints_best_choices(plan: Plan, candidates: [List<Candidate>]) -> Bool {
   candidates.size == plan.job.stocks.size and every stock in 0..candidates.size {
     is_best_choice(plan.job.stocks[stock], candidates[stock])
@@ -99,6 +102,16 @@ fn Batch.of(job: Job, demand: Demand, stock: Size, listed: [Size], same_back: [S
   back_cards.dedup()
   backs = firsts.map(first => Size(back_cards.partition_point(other => other < first)))
   Batch { stock, terms, pricing: Pricing(terms, backs), cards, copies, needs, back_cards }
+}
+
+// A box is a stock's printed decks that are made in the same number. Returns the batch that each
+// would be on a stock of its own, or nothing if they aren't to be planned apart.
+fn Batch.boxes(self, job: Job, demand: Demand, same_back: [Size]) -> List<Batch> {
+  if @terms.back_plate_price is none { return [] }
+
+  boxes = @cards.group_by(card => demand.needed[card] / job.cards[card].copies)
+  if not (2 <= boxes.size <= most_boxes) { return [] }
+  boxes.map((_, cards) => Batch.of(job, demand, @stock, cards, same_back))
 }
 
 // The cards go in the order of the deck lists, so that the piles of one deck lie together.
@@ -188,9 +201,24 @@ fn Batch.with_savings(self, ways: [List<Pattern>], effort: Effort) -> List<List<
   run_contest(@pricing, @needs, parallel.map(starts, way => @pricing.settled(@needs, way)), steps)
 }
 
+// Joins the ways that the boxes would get on stocks of their own.
+fn Batch.apart(self, boxes: [Batch], effort: Effort) -> List<Pattern> {
+  var joined = List<Pattern>()
+  for box in boxes {
+    way = box.pricing.ranked(box.ways_to_print([], effort))[0]
+    first_plate = sharing.plate_count(joined)
+    for one in way {
+      cards = one.cards.map(card => Size(@cards.partition_point(other => other < box.cards[card])))
+      joined.push(Pattern { run: one.run, cards, plate: first_plate + one.plate })
+    }
+  }
+
+  @pricing.settled(@needs, joined)
+}
+
 // Returns the best that was found for each number of layouts, with the fewest first. A way with
 // more layouts is left out unless it saves something.
-fn Batch.ways_to_print(self, effort: Effort) -> List<List<Pattern>> {
+fn Batch.ways_to_print(self, boxes: [Batch], effort: Effort) -> List<List<Pattern>> {
   if @needs.is_empty() { return [] }
 
   searches = parallel.map(seeds, seed => {
@@ -206,6 +234,7 @@ fn Batch.ways_to_print(self, effort: Effort) -> List<List<Pattern>> {
   var found = searches.flat_map(each_search => each_search)
   if @plain_way() is some(way) { found.push(way) }
   if @terms.has_savings() { found = @with_savings(found, effort) }
+  if not boxes.is_empty() { found.push(@apart(boxes, effort)) }
 
   var ways = List<List<Pattern>>(), shown = List<Candidate>()
   found = @pricing.cheapest_of_each_size(found)
@@ -259,8 +288,8 @@ pub fn plan_job(job: Job, effort: Effort) -> Outcome {
     }
 
     batch = Batch.of(job, demand, stock, cards_by_stock[stock], same_back)
-    (its_layouts, its_candidates, its_plates) =
-      batch.choose(batch.ways_to_print(effort), plates.size)
+    ways = batch.ways_to_print(batch.boxes(job, demand, same_back), effort)
+    (its_layouts, its_candidates, its_plates) = batch.choose(ways, plates.size)
 
     // One stock's layouts don't count toward another's choice.
     prove every done in 0..stock {

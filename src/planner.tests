@@ -63,9 +63,11 @@ test "decks that each fill a sheet cost no more than a layout for each deck" {
 test "every way that's compared could be printed, and leaves no card short" (game: Game) {
   set_time_limit(120s)
   job = job_file.parse(each(game.without_savings(), game).scaled_down().file())
+  (demand, same_back) = (Demand.of(job), job.first_with_same_back())
   for stock, cards in job.cards_by_stock() {
-    batch = Batch.of(job, Demand.of(job), stock, cards, job.first_with_same_back())
-    expect batch.ways_to_print(1).all(way => covers(batch.pricing.press, batch.needs, way))
+    batch = Batch.of(job, demand, stock, cards, same_back)
+    ways = batch.ways_to_print(batch.boxes(job, demand, same_back), 1)
+    expect ways.all(way => covers(batch.pricing.press, batch.needs, way))
     expect batch.plain_way() is some(plain) and covers(batch.pricing.press, batch.needs, plain)
   }
 }
