@@ -103,7 +103,8 @@ fn text_in(files: [(Str, [u8])], name: Str) -> Text {
 fn quote_file(name: Str) -> Text { text_in(quotes, name) }
 
 test "a job with a real quote gets its plan and its bill" with scenarios {
-  name = each("longer_run", "fewer_layouts", "both_savings", "shared_plate", "three_stocks")
+  name =
+    each("longer_run", "fewer_layouts", "both_savings", "shared_plate", "three_stocks", "two_boxes")
   with_tool(() => {
     expect run_command("", input: quote_file(name))
       == CommandResult { stdout: quote_file("{name}_plan") }

@@ -184,6 +184,11 @@ fn Batch.plain_way(self) -> List<Pattern>? {
   Draft(@needs, @pricing.press.fewest_layouts(try @shares())).tidied(@pricing.press)
 }
 
+// Each round of a contest gets a third as many steps as the searches before it had.
+fn Batch.steps_per_round(self, effort: Effort) -> Int {
+  seeds.size * effort * steps_per_effort * budgeted_size(@pricing.press, @needs) / 3
+}
+
 // Goes on from the ways that were found without breaks or shared plates. They stay in the running,
 // so that a real quote never makes a plan dearer.
 fn Batch.with_savings(self, ways: [List<Pattern>], effort: Effort) -> List<List<Pattern>> {
@@ -196,8 +201,7 @@ fn Batch.with_savings(self, ways: [List<Pattern>], effort: Effort) -> List<List<
     }
   }
 
-  // Each round gets a third as many steps as the searches before it had.
-  steps = seeds.size * effort * steps_per_effort * budgeted_size(@pricing.press, @needs) / 3
+  steps = @steps_per_round(effort)
   run_contest(@pricing, @needs, parallel.map(starts, way => @pricing.settled(@needs, way)), steps)
 }
 
@@ -214,6 +218,21 @@ fn Batch.apart(self, boxes: [Batch], effort: Effort) -> List<Pattern> {
   }
 
   @pricing.settled(@needs, joined)
+}
+
+// A search of all the cards can miss the back plates that suit each box. So a short one starts from
+// the boxes apart, and lets them share where that pays. Its ways are added if it does better.
+fn Batch.with_boxes_apart(
+  self,
+  take ways: List<List<Pattern>>,
+  boxes: [Batch],
+  effort: Effort,
+) -> List<List<Pattern>> {
+  to_beat = ways.map(way => @pricing.cost(way)).min() else panic("a search always finds a way")
+  start = @apart(boxes, effort)
+  found = run_contest(@pricing, @needs, [start], @steps_per_round(effort) / 8)
+  if found.any(way => @pricing.cost(way) < to_beat) { ways.append(found) }
+  ways
 }
 
 // Returns the best that was found for each number of layouts, with the fewest first. A way with
@@ -234,7 +253,7 @@ fn Batch.ways_to_print(self, boxes: [Batch], effort: Effort) -> List<List<Patter
   var found = searches.flat_map(each_search => each_search)
   if @plain_way() is some(way) { found.push(way) }
   if @terms.has_savings() { found = @with_savings(found, effort) }
-  if not boxes.is_empty() { found.push(@apart(boxes, effort)) }
+  if not boxes.is_empty() { found = @with_boxes_apart(found, boxes, effort) }
 
   var ways = List<List<Pattern>>(), shown = List<Candidate>()
   found = @pricing.cheapest_of_each_size(found)

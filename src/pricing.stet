@@ -3,7 +3,7 @@ import ./choice { Candidate }
 import ./draft { Draft }
 import ./job { Price, Stock, max_count }
 import ./pattern { Need, Pattern, Press, total_run }
-import ./quote { Quote, price_after, run_cost, sheet_price }
+import ./quote { Cost, Quote, price_after, run_cost, sheet_price }
 import ./sharing { plate_count, with_merged_plates }
 
 // A cost times `cost_scale`, plus a number of steps, so that a tie in cost goes to fewer sheets.
@@ -78,6 +78,8 @@ pub fn Pricing.candidate(self, way: [Pattern]) -> Candidate {
     is_chosen: false,
   }
 }
+
+pub fn Pricing.cost(self, way: [Pattern]) -> Cost { @candidate(way).cost(@quote.stock) }
 
 // Puts the best way first.
 pub fn Pricing.ranked(self, take ways: List<List<Pattern>>) -> List<List<Pattern>> {

@@ -38,6 +38,10 @@ box() {
 { small_sheets; box Base 150 7 7 21 14 7 7; box Extra 50 9 18 36 9 9; } > boxes.txt
 expect_cost "A game whose boxes fill their sheets" 2150 < boxes.txt
 
+# The two promos fit on one more layout, at 160 for its plates and 3.80 for ten sheets.
+{ cat boxes.txt; box Gold 60 1; box Silver 30 1; } |
+  expect_cost "A game where only two boxes should share" 2313.80
+
 { small_sheets; box Base 100 18 18 18; box Extra 50 12 10 6 18; } |
   expect_cost "A game of two boxes" 1562
 
