@@ -62,6 +62,14 @@ test "no plan of up to three layouts beats a small job's, in cost, then layouts,
   expect not problem.can_beat(rank, [], 3)
 }
 
+test "no plan of up to three layouts costs less than a small job's least cost" (problem: Problem) {
+  used = problem.quote.backs[..problem.counts.size]
+  backs = used.map(back => Size(Set.of(used).count(other => other < back)))
+  needs = needs_of(problem.counts.map(count => Int(count)))
+  least = Pricing(problem.job().stocks[0], backs).least_cost(needs)
+  expect not problem.can_beat((Int(least).ceil_div(1_0000), 0, 0), [], 3)
+}
+
 test "a plan costs no more than the one without savings would, at the breaks" (drawn: Game) {
   set_time_limit(120s)
   game = drawn.scaled_down()

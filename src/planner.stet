@@ -205,11 +205,15 @@ fn Batch.with_savings(self, ways: [List<Pattern>], effort: Effort) -> List<List<
   run_contest(@pricing, @needs, parallel.map(starts, way => @pricing.settled(@needs, way)), steps)
 }
 
-// Joins the ways that the boxes would get on stocks of their own.
-fn Batch.apart(self, boxes: [Batch], effort: Effort) -> List<Pattern> {
-  var joined = List<Pattern>()
-  for box in boxes {
+// Joins the ways that the boxes would get on stocks of their own. To save time, it returns none as
+// soon as those are sure to cost at least `to_beat`.
+fn Batch.apart(self, boxes: [Batch], effort: Effort, to_beat: Cost) -> List<Pattern>? {
+  var costs = boxes.map(box => box.pricing.least_cost(box.needs)), joined = List<Pattern>()
+  for at, box in boxes {
+    if costs.sum() >= to_beat { return none }
+
     way = box.pricing.ranked(box.ways_to_print([], effort))[0]
+    costs[at] = box.pricing.cost(way)
     first_plate = sharing.plate_count(joined)
     for one in way {
       cards = one.cards.map(card => Size(@cards.partition_point(other => other < box.cards[card])))
@@ -229,7 +233,7 @@ fn Batch.with_boxes_apart(
   effort: Effort,
 ) -> List<List<Pattern>> {
   to_beat = ways.map(way => @pricing.cost(way)).min() else panic("a search always finds a way")
-  start = @apart(boxes, effort)
+  start = @apart(boxes, effort, to_beat) else return ways
   found = run_contest(@pricing, @needs, [start], @steps_per_round(effort) / 8)
   if found.any(way => @pricing.cost(way) < to_beat) { ways.append(found) }
   ways

@@ -3,7 +3,7 @@ import ./choice { Candidate }
 import ./draft { Draft }
 import ./job { Price, Stock, max_count }
 import ./pattern { Need, Pattern, Press, total_run }
-import ./quote { Cost, Quote, price_after, run_cost, sheet_price }
+import ./quote { Cost, Quote, plates_cost, price_after, run_cost, sheet_price }
 import ./sharing { plate_count, with_merged_plates }
 
 // A cost times `cost_scale`, plus a number of steps, so that a tie in cost goes to fewer sheets.
@@ -80,6 +80,22 @@ pub fn Pricing.candidate(self, way: [Pattern]) -> Candidate {
 }
 
 pub fn Pricing.cost(self, way: [Pattern]) -> Cost { @candidate(way).cost(@quote.stock) }
+
+// The least that this many layouts and steps could cost. Sheets never cost less in several runs
+// than in one.
+fn Pricing.least_with(self, layout_count: Int, steps: Int) -> Cost {
+  stock = @quote.stock
+  run = @lengthened(max(steps, layout_count * @press.minimum_run))
+  plates_cost(stock, layout_count, @back_count.ceil_div(@press.positions))
+    + run_cost(stock, run * stock.run_step)
+}
+
+// No way to cover the needs costs less than this. Each back has to be on one of their cards.
+pub fn Pricing.least_cost(self, needs: [Need]) -> Cost {
+  several = @least_with(max(needs.size.ceil_div(@press.positions), 2), @press.fewest_sheets(needs))
+  only = @press.one_layout(needs) else return several
+  min(@least_with(1, only.run), several)
+}
 
 // Puts the best way first.
 pub fn Pricing.ranked(self, take ways: List<List<Pattern>>) -> List<List<Pattern>> {
