@@ -30,26 +30,65 @@ pub fn Knapsack.new(press: Press, needs: [Need]) -> Knapsack {
   Knapsack { press, needs, table: List.filled(needs.size + 1, row) }
 }
 
+// How many entries of a row fit in one vector.
+const lanes = 16
+
 pub simd fn lower(edit row: [Places], previous: [Places], added: Places) {
   require row.size == previous.size
 
-  for index in 0..row.size { row[index] = min(row[index], previous[index] + added) }
+  if row.size < lanes {
+    for index in 0..row.size { row[index] = min(row[index], previous[index] + added) }
+    return
+  }
+
+  // The last vector overlaps the others, which is quicker than finishing an entry at a time.
+  tail = row.size - lanes
+  var last = [Places(0); lanes]
+  for index in 0..lanes {
+    last[index] = min(row[tail + index], previous[tail + index] + added)
+  }
+
+  for index in 0..row.size / lanes * lanes { row[index] = min(row[index], previous[index] + added) }
+  for index in 0..lanes { row[tail + index] = last[index] }
 }
+
+// Finding the part of a row that matters only pays on a sheet with this many positions.
+const many_positions = 200
 
 // Returns false only if no runs between these two, with the same total, can cover the needs. What a
 // card gets is linear in the runs, so it's most at one end, and here each card may choose its end.
 // If both ends are the same, the answer is exact.
-pub fn Knapsack.may_fit(edit self, one_end: Runs, other_end: Runs, edit budget: Budget) -> Bool {
+pub simd fn Knapsack.may_fit(
+  edit self,
+  one_end: Runs,
+  other_end: Runs,
+  edit budget: Budget,
+) -> Bool {
   positions = @press.positions
   for index, need in @needs {
     @table.edit_two(index, index + 1, (previous, row) => {
+      // A row falls from "too many" to 0, and only that part of it can lower the next.
+      var start = 0, end = positions
+      if positions >= many_positions {
+        start = previous.partition_point(places => places > positions)
+        end = previous.partition_point(places => places > 0)
+      }
+
       row.fill(Places(positions + 1))
       for on_long in 0..=positions {
         budget.left -= 1 + positions / 128
         on_short =
           min(one_end.on_short(need.count, on_long), other_end.on_short(need.count, on_long))
         if on_short > positions { continue }
-        lower(edit row[on_long..], previous[..=positions - on_long], Places(on_short))
+
+        if positions < many_positions {
+          lower(edit row[on_long..], previous[..=positions - on_long], Places(on_short))
+        } else if start + on_long <= positions {
+          falling = previous[start..=min(end, positions - on_long)]
+          lower(edit row[start + on_long..][..falling.size], falling, Places(on_short))
+          if on_short == 0 { row[start + on_long + falling.size..].fill(0) }
+        }
+
         if on_short == 0 { break }
       }
     })
