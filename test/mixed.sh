@@ -3,17 +3,20 @@
 # with one plate price, at the default effort.
 set -eu
 
+# One card in `rarity` may have up to four copies, and the rest have one.
 job() {
-  awk 'function draw(n) { x = x * 16807 % 2147483647; return x % n }
+  awk -v backs="$backs" -v columns="$columns" -v rows="$rows" -v minimum="$minimum" \
+    -v rarity="$rarity" '
+  function draw(n) { x = x * 16807 % 2147483647; return x % n }
   BEGIN {
     x = 1
     print "spoilage = 0%\n[stock S]\npaper = p\nfinish = f\nturn = left-right"
-    print "columns = 3\nrows = 3"
+    print "columns = " columns "\nrows = " rows "\nminimum run = " minimum
     print "front plate price = 90\nback plate price = 70\nsheet price = 0.38"
     for (deck = 0; deck < 2000; deck++) {
       print "[deck D" deck "]\nstock = S\nspares = " 50 + draw(3000)
       for (card = 0; card < 50; card++) {
-        copies = 1 + draw(4)
+        copies = card % rarity ? 1 : 1 + draw(4)
         print copies " x C" card " | back = B" draw(30)
       }
     }
@@ -34,9 +37,18 @@ failed=0
 # Takes a condition, and what to say if it's false.
 expect() { awk "BEGIN { exit !($1) }" || { echo "$2" >&2; failed=1; }; }
 
-together=$(job | one_price | seconds)
-separate=$(job | seconds)
-cost=$(tr -d , < plan | awk '$1 == "Total" { print $6; exit }')
-expect "$separate <= 4 * $together" "it took $separate s, against $together s with one price"
-expect "$cost <= 1.01 * 17960705.36" "it costs $cost"
+# A long minimum run leaves a few blanks on each layout, and so a little room on each plate. `known`
+# is what the search has found before.
+while read -r backs columns rows minimum rarity known; do
+  name="$backs backs on $columns x $rows"
+  together=$(job | one_price | seconds)
+  separate=$(job | seconds)
+  cost=$(tr -d , < plan | awk '$1 == "Total" { print $6; exit }')
+  expect "$separate <= 4 * $together" "$name took $separate s, against $together s with one price"
+  expect "$cost <= 1.01 * $known" "$name cost $cost, not $known"
+done <<JOBS
+ 30 3 3    1  1 17960705.36
+ 20 6 3 9000 10 19586136.70
+100 4 3 2000  3  9944802.02
+JOBS
 exit "$failed"
