@@ -33,18 +33,41 @@ pub fn plates_of(way: [Pattern], backs: [Size]) -> List<List<Size>> {
   plates
 }
 
-// The plates so far. `holders` has those that hold each back.
-type Shelf { positions: Int, plates: List<List<Size>> = [], holders: Map<Size, List<Size>> = Map() }
+// A plate, with a bit of `marks` set for each back and for each repeat of one. Bits may coincide.
+type Marked { backs: List<Size>, marks: [u64; 4] }
 
-fn Shelf.has_room(self, plate: Size, wanted: [Size]) -> Bool {
-  union(@plates[plate], wanted).size <= @positions
+fn Marked.new(take backs: List<Size>) -> Marked {
+  var marks = [u64(0); 4]
+  for alike in backs.chunks_by(back => back) {
+    for repeat, back in alike {
+      mark = (back + 37 * repeat) % 256
+      marks[mark / 64] |= u64(1) << (mark % 64)
+    }
+  }
+
+  Marked { backs, marks }
+}
+
+// The plates so far. `holders` has those that hold each back.
+type Shelf { positions: Int, plates: List<Marked> = [], holders: Map<Size, List<Size>> = Map() }
+
+// Each mark that the plate lacks stands for a back that it lacks, which rules out most plates
+// without a look at their backs.
+fn Shelf.has_room(self, plate: Size, wanted: Marked) -> Bool {
+  held = @plates[plate]
+  var least = held.backs.size
+  for at, marks in held.marks { least += (wanted.marks[at] & ~marks).count_ones() }
+  least <= @positions and union(held.backs, wanted.backs).size <= @positions
 }
 
 // Trying every plate would take too long in a large job. None is emptier than `wanted`, so one that
 // lacks too many of its backs has no room for them, and only holders of the rarest need trying.
-fn Shelf.find_room(self, wanted: [Size]) -> Size? {
+fn Shelf.find_room(self, wanted: Marked) -> Size? {
+  // A full plate only fits on one that's the same.
+  if wanted.backs.size == @positions { return none }
+
   var lacking = 0, tried = Set<Size>()
-  for back in wanted.sorted_by(back => @holders.get(back)?.size else 0) {
+  for back in wanted.backs.sorted_by(back => @holders.get(back)?.size else 0) {
     if not tried.has(back)
         and @holders.get(back) is some(holders)
         and holders.last_where(plate => @has_room(plate, wanted)) is some(found) {
@@ -53,7 +76,7 @@ fn Shelf.find_room(self, wanted: [Size]) -> Size? {
 
     tried.add(back)
     lacking += 1
-    if wanted.size + lacking > @positions { return none }
+    if wanted.backs.size + lacking > @positions { return none }
   }
 
   for plate in reverse 0..@plates.size {
@@ -63,15 +86,15 @@ fn Shelf.find_room(self, wanted: [Size]) -> Size? {
   none
 }
 
-// Returns the plate that now holds these backs. The fullest have to be added first.
+// Returns the plate that now holds these backs. The fullest have to be added first, and none twice.
 fn Shelf.add(edit self, wanted: [Size]) -> Size {
-  plate = @find_room(wanted) else @plates.size
-  @plates.grow_to(plate + 1, [])
+  plate = @find_room(Marked(wanted)) else @plates.size
+  @plates.grow_to(plate + 1, Marked([]))
   for alike in wanted.chunks_by(back => back) {
-    if not @plates[plate].has(alike[0]) { @holders.get_or_insert(alike[0], []).push(plate) }
+    if not @plates[plate].backs.has(alike[0]) { @holders.get_or_insert(alike[0], []).push(plate) }
   }
 
-  @plates[plate] = union(@plates[plate], wanted)
+  @plates[plate] = Marked(union(@plates[plate].backs, wanted))
   plate
 }
 
