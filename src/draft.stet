@@ -8,6 +8,7 @@ pub type Draft { pub readonly patterns: List<Pattern>, pub readonly sheets: Int,
 // The needs have to be for cards 0, 1, 2 and so on.
 pub fn Draft.new(needs: [Need], take patterns: List<Pattern>) -> Draft {
   var draft = Draft { patterns: [], sheets: 0, spare: needs.map(need => -need.count) }
+  patterns.sort_by(one => -one.run)  // Otherwise, inserting each would move many of the others.
   draft.replace([], patterns)
   draft
 }

@@ -26,13 +26,13 @@ type Search {
 }
 
 // What some layouts weigh, with any back plates that aren't paid for already.
-fn weigh(pricing: Pricing, layouts: [Pattern], paid_for: Set<Size>) -> Weight {
+fn weigh(pricing: Pricing, layouts: [Pattern], paid_for: [Size]) -> Weight {
   plates_weight(pricing, layouts.map(one => one.plate), paid_for)
     + layouts.sum(one => pricing.weight(one.run))
 }
 
 // `plates` has the back plate of each layout.
-fn plates_weight(pricing: Pricing, plates: [Size], paid_for: Set<Size>) -> Weight {
+fn plates_weight(pricing: Pricing, plates: [Size], paid_for: [Size]) -> Weight {
   fronts = weight_of(pricing.quote.stock.plate_price) * plates.size
   price = pricing.quote.stock.back_plate_price else return fronts
   fronts + weight_of(price) * Set.of(plates).count(plate => not paid_for.has(plate))
@@ -47,6 +47,33 @@ fn choose_plates(draft: Draft, previous: [Pattern], count: Int, edit rng: Rng) -
     2 => previous[rng.below(previous.size)].plate
     else => previous[at % previous.size].plate
   })
+}
+
+// Returns the room on each of `plates` once some layouts are removed, and which of those plates and
+// the removed layouts' are still in use.
+fn plates_without(
+  pricing: Pricing,
+  draft: Draft,
+  removed: [Int],
+  plates: [Size],
+) -> (List<Room>, List<Size>) {
+  var involved = List<Size>()
+  for plate in plates + removed.map(index => draft.patterns[index].plate) {
+    involved.push_unique(plate)
+  }
+
+  var rooms = plates.map(plate => Room(pricing, plate)), in_use = List<Size>()
+  for index, one in draft.patterns {
+    if not involved.has(one.plate) or removed.has(index) { continue }
+    in_use.push_unique(one.plate)
+
+    // A draft's layouts fit their plates, so one that's full already serves the rest.
+    for edit room in rooms {
+      if room.free > 0 { room.serve(pricing, one) }
+    }
+  }
+
+  (rooms, in_use)
 }
 
 // The most excess that a step from one rung to another may end with, or none if there's no limit.
@@ -75,13 +102,7 @@ fn Search.step(edit self, from: Int, to: Int) {
     choose_plates(draft, previous, added_count, edit @rng)
   }
 
-  var rooms = plates.map(plate => Room(@pricing, plate)), paid_for = Set<Size>()
-  for index, one in draft.patterns {
-    if removed.has(index) { continue }
-    paid_for.add(one.plate)
-    for edit room in rooms { room.serve(@pricing, one) }
-  }
-
+  (rooms, paid_for) = plates_without(@pricing, draft, removed, plates)
   @budget.left -= from * (2 + @pricing.press.positions / 8)
   kept = @rungs[from].current.excess - weigh(@pricing, previous, paid_for)
   needs = draft.needs_without(removed)
