@@ -8,6 +8,7 @@ const small_plan: Str = embed "../test/small_plan.txt"
 const real_names: Str = embed "../test/real_names.txt"
 const real_names_plan: Str = embed "../test/real_names_plan.txt"
 const quotes = embed "../test/quotes/"
+const backs = embed "../test/backs/"
 const filled = embed "../test/filled/"
 
 fn with_tool(scene: fn()) {
@@ -88,6 +89,25 @@ test "a setting that has run into a name or a back is refused" with scenarios {
   expect_refusal("stock = Linen\nback = Ember, spares: 50\n6 x Spark", "line 20:")
   back = each("Gem, stock: Foil", "Gem (Stock : Foil)")
   expect_refusal("stock = Linen\nback = Ember\n5 x Spark\n1 x Diamond | back = {back}", "line 22:")
+}
+
+test "a back that looks like an earlier one is refused at its line" with scenarios {
+  (name, line, earlier) =
+    each(("capitals", 20, 15), ("invisible", 19, 15), ("accent", 29, 24), ("spaces", 20, 15))
+
+  with_tool(() => {
+    run = run_command("", input: text_in(backs, name))
+    expect run.exit_code == 1 and run.stdout == ""
+    expect run.stderr.starts_with("cardplan: line {line}:")
+    expect run.stderr.contains("on line {earlier},")
+  })
+}
+
+test "backs that can be told apart are each printed" with scenarios {
+  with_tool(() => {
+    expect run_command("", input: text_in(backs, "different"))
+      == CommandResult { stdout: text_in(backs, "different_plan") }
+  })
 }
 
 test "real names that only come near to a slip are printed in full" with scenarios {
