@@ -1,3 +1,4 @@
+import random { Rng }
 import ./games { Game }
 import ./samples { linen_with_back_plates, linen_with_breaks, small_job, small_job_file }
 
@@ -265,4 +266,54 @@ test "whichever line of a deck a setting runs onto, the job is refused" (
   // A bar and an = are the right way to give a card a setting.
   if joint is :bar and not setting.has_colon { return }
   expect_refused_after_each_deck_line(game, "{joint.text}{setting.written()}")
+}
+
+// Backs that all differ. Each is a list of parts, with the ways to type a part between bars.
+const spaces = " |  | \t|\u{a0}|\u{2003}\u{3000}|\u{202f}| \u{200b} "
+
+const typed_backs: List<List<Str>> = [
+  ["Caf|caf|CAF", "e|E"],
+  ["Caf|caf|CAF", "é|É|e\u{301}|E\u{200d}\u{301}"],
+  ["Act|ACT", spaces, "1", spaces, "1"],
+  ["Act|ACT", spaces, "1", "1"],
+  ["Act|ACT", "1", "1"],
+  ["Огонь|огонь"],
+]
+
+const unseen: List<Str> = ["\u{ad}", "\u{200b}", "\u{200c}", "\u{200d}", "\u{2060}", "\u{feff}"]
+
+// Each part has a chance of being typed in an unusual way.
+fn typed(parts: [Str], chance: F64, edit rng: Rng) -> Text {
+  var back = ""
+  if rng.chance(chance) { back.add("{unseen[rng.below(unseen.size)]} ") }
+  for part in parts {
+    ways = part.split('|').list()
+    back.add(ways[if rng.chance(chance) { rng.below(ways.size) } else { 0 }])
+    if rng.chance(chance) { back.add(unseen[rng.below(unseen.size)]) }
+  }
+
+  if rng.chance(chance) { back.add(" {unseen[rng.below(unseen.size)]}") }
+  back
+}
+
+test "wherever one back is typed in two ways, the job is refused at the second, and not otherwise" (
+  game: Game,
+  seed: u64,
+) {
+  chance = each(0.0, 0.02, 0.2)
+  var lines = lines_of(game), rng = random.new(seed), written = List<(Int, Text)>()
+  var first_clash: Int? = none
+  for index, edit line in lines {
+    (before, some(_)) = line.cut_text("back = ") else continue
+    meant = rng.below(typed_backs.size)
+    back = typed(typed_backs[meant], chance, edit rng)
+    if first_clash is none and written.any(earlier => earlier.0 == meant and earlier.1 != back) {
+      first_clash = index + 1
+    }
+
+    line = "{before}back = {back}"
+    written.push((meant, back))
+  }
+
+  expect refused_at(lines) == first_clash
 }
