@@ -18,6 +18,7 @@ None.
 12. Filling is free and disturbs nothing: the runs, the numbers of plates, the costs, BEST FOUND and BILL are as they'd be without it, and no card moves.
 13. A stock without `fill blanks = yes` is never filled, so a job with none gets exactly the plan that the search laid out.
 14. With separate plates and up to four boxes on a stock, I never save by giving each box its own stock on the same terms, at the same effort.
+15. A job with two backs that clash is refused.
 
 ## Other rules
 - Spoilage is a share of what's pledged, added on top and rounded up to whole decks: 5% on 1,000 decks prints 1,050.
@@ -32,6 +33,7 @@ None.
 - The same name in two decks is two cards, never pooled.
 - Two stocks never share a sheet, even if their paper and finish read the same, since their cards may differ in size.
 - The names of stocks, decks, cards and pledges are compared without regard to case. Backs are the same only if they're spelled exactly alike.
+- The spaces around a back's name are no part of its spelling, but a tab inside it is, and clashes with a space there. The earlier line that a clash gives is the first with that back.
 - A name that's listed twice, an unknown setting and a setting below a section's list are mistakes, and no plan is printed.
 - In README.md's rule on slips, a digit is 0 to 9, as in a count. A space is any Unicode space, such as a no-break one, and a letter is one of any alphabet, with its accents.
 - Lines end with LF or CR LF. Any other line break within a line is a mistake, even in a comment.

@@ -52,10 +52,10 @@ pub fn Terms.price_at(self, run: Int) -> Int {
   @breaks().filter(((length, _)) => length <= run).max()?.1 else @sheet_price
 }
 
-// Two of these differ only in case, which makes them different backs.
+// Two of these differ only in an accent, which makes them different backs.
 pub table Art | title: Str {
   ember       | "ember"
-  capital     | "Ember"
+  accented    | "émber"
   lair        | "Lair"
   frost       | "Frost"
 }

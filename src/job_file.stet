@@ -7,6 +7,7 @@ import ./job {
 import ./sections { Item, Mistake, Section, Setting, Settings }
 import ./sheet { Extent, Grid, Turn, max_extent }
 import ./slips
+import ./spellings { Spellings }
 
 // The settings of one section or item. `owner` is what a message calls it.
 type Form { line: Int, owner: Text, settings: read Settings }
@@ -211,8 +212,19 @@ spec fn names_no_unknown_stock(settings: Settings, stocks: Names) -> Bool {
   if settings.get("stock") is some(stock) { stocks.indexes.has(unicode.name_key(stock.value)) }
 }
 
+fn check_back(form: Form, edit backs: Spellings) {
+  back = form.optional("back") else return
+  slips.check_name(back.line, back.value)
+  backs.add(back)
+}
+
 // `deck` is the index that this deck will have. A card's own back or stock overrides the deck's.
-fn read_deck(section: Section, deck: Size, stocks: Names) -> (Deck, List<Card>) {
+fn read_deck(
+  section: Section,
+  deck: Size,
+  stocks: Names,
+  edit backs: Spellings,
+) -> (Deck, List<Card>) {
   claim if succeeds {
     names_no_unknown_stock(section.settings, stocks)
       and every item in section.items { names_no_unknown_stock(item.settings, stocks) }
@@ -222,14 +234,14 @@ fn read_deck(section: Section, deck: Size, stocks: Names) -> (Deck, List<Card>) 
 
   // The deck's settings have to be right even if every card overrides them.
   if deck_form.optional("stock") is some(stock) { _ = stocks.find(stock.line, stock.value) }
-  if deck_form.optional("back") is some(back) { slips.check_name(back.line, back.value) }
+  check_back(deck_form, edit backs)
 
   var cards = List<Card>(), names = Names { kind: "card" }
   for item in listed_items(section) {
     slips.check_name(item.line, item.name)
     names.add(item.line, item.name)
     form = Form(item.line, "the card {item.name}", item.settings, ["stock", "back"])
-    if form.optional("back") is some(own) { slips.check_name(own.line, own.value) }
+    check_back(form, edit backs)
     back = form.optional("back") else deck_form.required("back")
     stock = form.optional("stock") else deck_form.required("stock")
     cards.push(Card {
@@ -279,11 +291,12 @@ pub fn parse(file: Str) -> Job {
   _ = names_of("pledge", outline.sections)
 
   var stocks = List<Stock>(), decks = List<Deck>(), cards = List<Card>(), pledges = List<Pledge>()
+  var backs = Spellings()
   for section in outline.sections {
     match section.kind {
       "stock" => stocks.push(read_stock(section))
       "deck" => {
-        (deck, its_cards) = read_deck(section, decks.size, stock_names)
+        (deck, its_cards) = read_deck(section, decks.size, stock_names, edit backs)
         decks.push(deck)
         cards.append(its_cards)
       }

@@ -149,6 +149,19 @@ test "only a card's name or a back is refused for holding a setting" {
   expect mistake(each("Linen", "Foil", "Bonus", "Core"), "Rolling Stock: Red") == "no mistake"
 }
 
+test "a clash of backs gives both lines, and how to put it right for one back or for two" {
+  expect mistake("| back = Ember", "| back = EMBER")
+    == "line 30: the back 'EMBER' looks like 'Ember' on line 14, but differs in case, spaces, "
+      + "invisible characters or how an accent was typed. If they're one back, copy its name from "
+      + "one line to the other. If they're two, give one a different name"
+}
+
+test "a tab inside a back is part of its spelling, and the spaces around it aren't" {
+  expect mistake("Lair", "Old Lair\n1 x Egg | back = Old\tLair").starts_with("line 17: the back")
+  expect mistake("Lair", "Old\tLair\n1 x Egg | back =\t Old\tLair\u{a0} | stock = Foil")
+    == "no mistake"
+}
+
 test "a damaged file is read or refused, without a panic" (position: u16, new_byte: u8?) {
   var file = copy small_job_file.bytes
   index = Int(position) % file.size
@@ -268,9 +281,9 @@ test "whichever line of a deck a setting runs onto, the job is refused" (
   expect_refused_after_each_deck_line(game, "{joint.text}{setting.written()}")
 }
 
-// Backs that all differ. Each is a list of parts, with the ways to type a part between bars.
 const spaces = " |  | \t|\u{a0}|\u{2003}\u{3000}|\u{202f}| \u{200b} "
 
+// Backs that all differ. Each is a list of parts, with the ways to type a part between bars.
 const typed_backs: List<List<Str>> = [
   ["Caf|caf|CAF", "e|E"],
   ["Caf|caf|CAF", "é|É|e\u{301}|E\u{200d}\u{301}"],

@@ -261,7 +261,7 @@ test "following the plan works on the longest and widest sheets" with scenarios 
     spares: 7,
     designs: [
       Design { copies: 4, stock: none, back: none },
-      Design { copies: 1, stock: none, back: :capital },
+      Design { copies: 1, stock: none, back: :accented },
       Design { copies: 3, stock: 0, back: none },
     ],
   }

@@ -7,7 +7,10 @@ Mistake is Shown {
   fn text(self) -> Text { "line {@line}: {@message}" }
 }
 
-pub data Setting { line: Int, key: Text, value: Text }
+// A tab in a value is read as a space. If there are any, `with_tabs` has the value as it was typed.
+pub data Setting { line: Int, key: Text, value: Text, with_tabs: Text? = none }
+
+pub fn Setting.as_typed(self) -> Str { @with_tabs else @value }
 
 // Each setting is under its own key.
 pub type Settings = Map<Text, Setting>
@@ -25,6 +28,8 @@ pub data Section {
 
 // `top` has the settings that come before the first heading.
 pub data Outline { top: Settings, sections: List<Section> }
+
+fn spaced(text: Str) -> Text { text.replace("\t", " ") }
 
 fn first_word(text: Str) -> (Str, Str) {
   (word, rest) = text.cut(' ')
@@ -49,7 +54,7 @@ fn parse_heading(line: Int, text: Str) -> Section {
 fn add_setting(edit settings: Settings, line: Int, text: Str) {
   (before, some(after)) = text.cut('=')
     else fail Mistake { line, message: "expected a setting, as in 'back = Ember'" }
-  key = unicode.trim(before).lower_ascii()
+  key = spaced(unicode.trim(before)).lower_ascii()
   value = unicode.trim(after)
   if value.is_empty() { fail Mistake { line, message: "'{key}' has no value" } }
 
@@ -59,14 +64,16 @@ fn add_setting(edit settings: Settings, line: Int, text: Str) {
   }
 
   if settings.has(key) { fail Mistake { line, message: "'{key}' is set twice" } }
-  settings[key] = Setting { line, key, value }
+  with_tabs: Text? = if value.has('\t') { value } else { none }
+  settings[key] = Setting { line, key, value: spaced(value), with_tabs }
 }
 
 pub fn is_times_sign(word: Str) -> Bool { word is "x" | "X" | "×" }
 
 fn parse_item(line: Int, text: Str) -> Item {
   parts = text.split('|').list()
-  (count, rest) = first_word(parts[0])
+  head = spaced(parts[0])
+  (count, rest) = first_word(head)
   (times, name) = first_word(rest)
   if not is_times_sign(times) or name.is_empty() {
     fail Mistake { line, message: "expected a count and a name, as in '4 x Goblin'" }
@@ -88,8 +95,8 @@ pub fn parse(file: Str) -> Outline {
   var top = Settings(), sections = List<Section>()
   for index, raw in file.trim_prefix("\u{feff}").lines() {
     line = index + 1
-    spaced = raw.replace("\t", " ")
-    text = unicode.trim(spaced)
+    typed = unicode.trim(raw)
+    text = spaced(typed)
 
     // An editor may show two lines here, and a comment on the first would hide the second.
     if text.char_list().any(is_line_break) {
@@ -106,16 +113,16 @@ pub fn parse(file: Str) -> Outline {
     } else if text[0].is_digit() {
       edit section = sections.last()
         else fail Mistake { line, message: "this belongs under a [deck] or a [pledge] heading" }
-      section.items.push(parse_item(line, text))
+      section.items.push(parse_item(line, typed))
     } else if edit sections.last() is some(section) {
-      add_setting(edit section.settings, line, text)
+      add_setting(edit section.settings, line, typed)
 
       // It would look as if it applied only to the items below it.
       if not section.items.is_empty() {
         fail Mistake { line, message: "a section's settings go above its list" }
       }
     } else {
-      add_setting(edit top, line, text)
+      add_setting(edit top, line, typed)
     }
   }
 
