@@ -81,7 +81,30 @@ Each card goes on its own line. In case a card or a setting has run into it, a c
 
 Tabs count as spaces. The rule doesn't apply to headings, comments or other settings, so `paper = 63 x 88 mm` is fine, and so are the names `Payback: Double` and `Jekyll x Hyde`. If it refuses a real name, write that another way, such as `Trade: 1x Wood, 2x Ore` or `Rolling Stock - Caboose`.
 
-Other slips, such as `6 x Spark, 4x Cinder`, are still read as one name, so **check each deck's size in the plan.**
+### Backs that look alike
+
+Spell a back the same way each time. Two backs clash if they aren't spelled exactly alike, but match after these steps:
+
+- Drop the invisible characters U+00AD, U+200B to U+200D, U+2060 and U+FEFF.
+- Drop spaces at either end, and take each run of tabs or Unicode spaces as one space.
+- Ignore case and how an accent was typed. `Cafe` and `Café` still differ.
+
+Every `back` in the file counts, on any stock, even if it's overridden or its deck isn't printed. The job is refused at the first line that clashes, and the message gives the earlier line too. If you meant one back, copy its name from one line to the other. If you meant two, rename one.
+
+### Before you order
+
+The program can't catch every slip. Each of these gets a plan, with no warning:
+
+| Slip | What happens | What to check in the plan |
+|-|-|-|
+| `6 x Spark, 4x Cinder` | It's one card's name, so there's no Cinder | Each deck's size and its list of cards |
+| `1 x Diamond, stock Foil` | It's all a name, so the card is printed on its deck's stock | That each card is on a layout of the right stock |
+| `finish = holographic foil, minimum run: 1000` | It's all a finish, so there's no minimum. Emberfall orders 825 sheets | Each layout's paper, finish and run, against the printer's terms |
+| `back = Ember # same as Base` | A `#` within a line is text, so that's another back. So is a misspelling, or a look-alike letter from another alphabet | That each back has one code, such as `b1`, and each card has the right one |
+| A file that's cut off before its last pledge | That pledge is left out. Emberfall makes 1,699 Base decks in place of 1,849 | How many of each deck are pledged and spare, against your own totals. The plan doesn't list the pledges |
+| `plate price = 1.200` | A dot is a decimal point, so that's 1.20 | Each stock's cost, and any bill, against the printer's quote |
+
+So **check all of these before you order.** A deck's size only shows the first.
 
 ## The plan
 

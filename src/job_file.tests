@@ -162,6 +162,19 @@ test "a tab inside a back is part of its spelling, and the spaces around it aren
     == "no mistake"
 }
 
+test "the slips that README.md warns of are read as they're written" {
+  file = small_job_file
+    .replace("Dragon |", "Dragon, stock Foil |")
+    .replace("= foil", "= foil, minimum run: 1000")
+    .replace("| back = Ember", "| back = Ember # same as Base")
+    .replace("plate price = 100", "plate price = 1.200")
+  job = parse(file)
+  expect job.cards[1].name == "Dragon, stock Foil" and job.cards[1].stock == 0
+  expect job.stocks[1].finish == "foil, minimum run: 1000" and job.stocks[1].minimum_run == 1
+  expect job.cards[2].back == "Ember # same as Base"
+  expect job.stocks[0].plate_price == 1.2
+}
+
 test "a damaged file is read or refused, without a panic" (position: u16, new_byte: u8?) {
   var file = copy small_job_file.bytes
   index = Int(position) % file.size
