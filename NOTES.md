@@ -1,7 +1,7 @@
 # Notes
 
 ## Open questions
-None.
+- Should a very large stock with separate plates and two to four boxes be quick, or keep rule 14? The rule needs a search for each box, so such a stock can't be planned in three times as long as with one price. Jobs of 100,000 cards took six to eight times as long. For now, the rule wins.
 
 ## Rules that must always hold
 1. No backer goes short: every card is printed in at least the quantity that pledges and spares require.

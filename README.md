@@ -114,9 +114,29 @@ So **check all of these before you order.** A deck's size only shows the first.
 - **Each layout:** its run length, any back plate to make or reuse, its front and its back, and how to label the piles once it's cut. Each side is drawn as you'd see it when facing that side, and `-` is a blank. The printer has to center the grid on the sheet, and turn the sheet as the plan says.
 - **Each deck:** which piles hold each card, how many are needed, and how many are surplus.
 
-The plan is the cheapest that the search finds, which may not be the cheapest there is. Ties go to fewer layouts, and then to fewer sheets. Unless a stock lists over a million copies, it costs no more than the plain plan, which gives each copy of a card its own position, in order of quantity. On four cores, a stock with 200 cards takes about a second, and one with 100,000 takes about five. `--effort 100` searches ten times as long as the default, which may save another percent or two on a large game. The same job and effort always give the same plan.
+### How cheap it is
 
-A stock with breaks or separate plates is first planned as if it had no breaks and the two plate prices added. A second search goes on from there, so the savings never make a plan dearer. The two take about three times as long as one, which is 2 to 10 seconds for 300 cards.
+The plan is the cheapest that the search finds, which may not be the cheapest there is, and there's no promise of how close it comes. Ties go to fewer layouts, and then to fewer sheets. The same job and effort always give the same plan. A stock costs no more than any of these:
+
+- The plain plan, which gives each copy of a card its own position, in order of quantity. That's left out if the stock lists over a million copies.
+- With breaks or separate plates, the plan that it would get with no breaks and the two plate prices added. A second search goes on from that one.
+- With separate plates and up to four boxes, its boxes on stocks of their own, with the same terms and effort. A box is a stock's printed decks that are made in the same number. Boxes share sheets and plates wherever the search finds that cheaper.
+
+The search is weakest with separate plates and many backs, where plans have been found to cost 6% too much. With five or more boxes, it doesn't try them apart, and missing that has cost as much as 13%. So try giving each its own stock.
+
+`--effort 100` searches ten times as long as the default. It may save a percent or two on a large game, but it may save nothing or even cost slightly more, and it can miss the same savings on back plates.
+
+### How long it takes
+
+These are rough times for one stock, on four cores at the default effort. Large sheets take the longest. Each further stock adds its own time, and the time grows no faster than about in step with the job, which has been measured up to 400,000 cards.
+
+| Stock | 300 cards | 100,000 cards |
+|-|-|-|
+| One plate price and no breaks | 1 to 4 s | 3 to 6 s |
+| Breaks or separate plates, which take up to about three times as long | 2 to 10 s | 6 to 15 s |
+| Separate plates and two to four boxes | 2 to 20 s | up to 60 s |
+
+In the last case each box gets a search of its own too, unless the boxes are sure to cost no less apart. For 300 cards that takes up to three times as long as the row above. For thousands of cards, each box can take nearly as long as the whole stock.
 
 ## How sure it is
 
@@ -143,11 +163,13 @@ A stock with breaks or separate plates is first planned as if it had no breaks a
 
 **Only tested**
 - Reading the job file, including the refusal of slips and of mistakes in a quote. Tests run a card or a setting onto each line of each deck in generated jobs, and misspell each stock that those jobs name.
+- That a job is refused at the first back that clashes, and never for backs that don't. Tests retype every back in generated jobs.
 - Writing the plan as text. The proofs stop at the numbers and at the code in each position. They don't cover setting those out in tables, the summary's counts and each stock's cost in it, the amounts written in BEST FOUND and the bills, the words on which back plate to make or reuse, how to turn the sheet and which way up the backs go, the key that names each code, or the sorting instructions. A test follows printed plans, turning, cutting and gathering as they say, and checks all of these against the job. Its generated jobs have two stocks, up to four decks and sheets of up to 120 cards, with and without breaks and separate plates.
 - That a position which would only make surplus is left blank, on a stock that doesn't fill its blanks.
 - Which card fills each blank, that it's never from a deck that isn't printed, and that filling finishes without a crash. Generated jobs are planned with and without filling. The grids have to match a slow model's, and BEST FOUND and BILL have to read the same.
 - That there are never two back plates where one has room, that a plate holds no more backs than its layouts need, and the order of the plates and of the cards on them.
-- That the search finishes with a plan, without a crash. It's tried on the largest counts, prices and sheets, and the time has to grow about in step with the job.
+- That the search finishes with a plan, without a crash. It's tried on the largest counts, prices and sheets, and the time has to grow about in step with the job. Three jobs of 100,000 cards with mixed backs may take at most four times as long with separate plates as with one price.
 - That the plan is a cheap one. It's compared with an exhaustive search on small jobs, and with published optimums. Generated games, among them decks that fill whole sheets, have to cost no more than the plain plan. So do eight games of 100 to 300 cards, which also have to stay within 3% above their recorded costs.
 - That a plan with breaks or separate plates is a cheap one, and costs no more than the plan without them would at the breaks. Small jobs are compared with an exhaustive search of up to three layouts, and three games of 300 cards have to stay within 2% above their recorded costs.
+- That up to four boxes cost no more on one stock with separate plates than on a stock each. Generated games are planned both ways. The least that a box could cost, which decides whether to search it, is compared with an exhaustive search.
 - That the ways which aren't chosen would cover the demand and fit their back plates too. Only the chosen one is checked for every plan.
