@@ -4,9 +4,8 @@ import ./audit { audit, audit_filling }
 import ./games { Art, DeckList, Design, Game, Sheet, Terms, Tier }
 import ./samples { small_job_file }
 
-const small_plan: Str = embed "../test/small_plan.txt"
-const real_names: Str = embed "../test/real_names.txt"
-const real_names_plan: Str = embed "../test/real_names_plan.txt"
+// Each folder has jobs as NAME.txt, and the plans that they get as NAME_plan.txt.
+const basic = embed "../test/basic/"
 const quotes = embed "../test/quotes/"
 const backs = embed "../test/backs/"
 const filled = embed "../test/filled/"
@@ -15,26 +14,46 @@ fn with_tool(scene: fn()) {
   scenarios.run(main, autostart: false, files: [("job.txt", small_job_file)], scene)
 }
 
-test "a job is read from a file or from standard input" with scenarios {
+fn text_in(folder: [(Str, [u8])], name: Str) -> Text {
+  file = folder.first_where(one => one.0 == "{name}.txt") else panic("there's no {name}")
+  file.1.utf8_lossy()
+}
+
+fn expect_plan(job: Str, plan: Str, arguments: Str = "") {
   with_tool(() => {
-    expect run_command("job.txt") == CommandResult { stdout: small_plan }
-    expect run_command("", input: small_job_file) == CommandResult { stdout: small_plan }
+    expect run_command(arguments, input: job) == CommandResult { stdout: plan }
   })
 }
 
-test "a mistake in the job exits with 1, and prints no plan" with scenarios {
-  with_tool(() => {
-    expect run_command("", input: small_job_file.replace("2 x Bonus", "2 x Promo"))
-      == CommandResult { exit_code: 1, stderr: "cardplan: line 25: there's no [deck Promo]\n" }
-    expect run_command("", input: small_job_file.replace("= 80", "= 1000000000")) == CommandResult {
-      exit_code: 1,
-      stderr: "cardplan: the deck Base needs more than 1,000,000,000 of one card\n",
-    }
+fn expect_stored_plan(folder: [(Str, [u8])], name: Str, arguments: Str = "") {
+  expect_plan(text_in(folder, name), text_in(folder, "{name}_plan"), arguments)
+}
 
-    scenarios.write_file("latin1.txt", [u8(0xe9)])
-    expect run_command("latin1.txt")
-      == CommandResult { exit_code: 1, stderr: "cardplan: the job file isn't UTF-8 text\n" }
+// `message` is how the message has to begin. If it ends with a newline, it's the whole message.
+fn expect_refusal(job: [u8], message: Str) {
+  with_tool(() => {
+    run = run_command("", input: job)
+    expect run.exit_code == 1 and run.stdout == ""
+    expect run.stderr.starts_with("cardplan: {message}") and run.stderr.lines().size == 1
   })
+}
+
+test "a job is read from a file or from standard input" with scenarios {
+  (arguments, input) = each(("job.txt", ""), ("", small_job_file))
+  expect_plan(input, text_in(basic, "small_plan"), arguments)
+}
+
+test "a mistake in the job exits with 1, and prints no plan" with scenarios {
+  (before, after, message) = each(
+    ("2 x Bonus", "2 x Promo", "line 25: there's no [deck Promo]\n"),
+    ("= 80", "= 1000000000", "the deck Base needs more than 1,000,000,000 of one card\n"),
+  )
+
+  expect_refusal(small_job_file.replace(before, after), message)
+}
+
+test "a job that isn't UTF-8 is refused" with scenarios {
+  expect_refusal([u8(0xe9)], "the job file isn't UTF-8 text\n")
 }
 
 // A job whose deck Base has these lines, from line 19 on.
@@ -58,77 +77,56 @@ fn job_with_base(lines: Str) -> Text {
     """
 }
 
-// `message` is how the message has to begin.
-fn expect_refusal(base: Str, message: Str) {
-  with_tool(() => {
-    run = run_command("", input: job_with_base(base))
-    expect run.exit_code == 1 and run.stdout == ""
-    expect run.stderr.starts_with("cardplan: {message}")
-  })
-}
-
 test "a deck's unknown stock is refused, even if each card has its own" with scenarios {
-  expect_refusal(
-    "stock = Nowhere\nback = Ember\n6 x Phoenix | stock = Foil",
-    "line 19: there's no [stock Nowhere]\n",
-  )
+  job = job_with_base("stock = Nowhere\nback = Ember\n6 x Phoenix | stock = Foil")
+  expect_refusal(job, "line 19: there's no [stock Nowhere]\n")
 }
 
 test "a card that has run into a name or a back is refused" with scenarios {
-  expect_refusal("stock = Linen\nback = Ember\n2 x Spark, 4 x Cinder", "line 21:")
-  expect_refusal("stock = Linen\nback = Ember\n6 x Spark\t4 x Cinder", "line 21:")
-  expect_refusal("stock = Linen\nback = Pickaxe 5 X Coal Seam\n1 x Canary", "line 20:")
-  expect_refusal(
-    "stock = Linen\nback = Ember\n1 x Goblin\n1 x Dragon | back = Cave4\t×\tCinder",
-    "line 22:",
+  (lines, line) = each(
+    ("back = Ember\n2 x Spark, 4 x Cinder", 21),
+    ("back = Ember\n6 x Spark\t4 x Cinder", 21),
+    ("back = Pickaxe 5 X Coal Seam\n1 x Canary", 20),
+    ("back = Ember\n1 x Goblin\n1 x Dragon | back = Cave4\t×\tCinder", 22),
   )
+
+  expect_refusal(job_with_base("stock = Linen\n{lines}"), "line {line}:")
 }
 
 test "a setting that has run into a name or a back is refused" with scenarios {
-  expect_refusal("stock = Linen\nback = Ember\n5 x Spark\n1 x Diamond, stock: Foil", "line 22:")
-  expect_refusal("stock = Linen\nback = Ember, spares: 50\n6 x Spark", "line 20:")
-  back = each("Gem, stock: Foil", "Gem (Stock : Foil)")
-  expect_refusal("stock = Linen\nback = Ember\n5 x Spark\n1 x Diamond | back = {back}", "line 22:")
+  (lines, line) = each(
+    ("back = Ember\n5 x Spark\n1 x Diamond, stock: Foil", 22),
+    ("back = Ember, spares: 50\n6 x Spark", 20),
+    ("back = Ember\n5 x Spark\n1 x Diamond | back = Gem, stock: Foil", 22),
+    ("back = Ember\n5 x Spark\n1 x Diamond | back = Gem (Stock : Foil)", 22),
+  )
+
+  expect_refusal(job_with_base("stock = Linen\n{lines}"), "line {line}:")
 }
 
 test "a back that looks like an earlier one is refused at its line" with scenarios {
-  (name, line, earlier) =
-    each(("capitals", 20, 15), ("invisible", 19, 15), ("accent", 29, 24), ("spaces", 20, 15))
+  (name, message) = each(
+    ("capitals", "line 20: the back 'ember' looks like 'Ember' on line 15,"),
+    ("invisible", "line 19: the back 'Em\u{200b}ber' looks like 'Ember' on line 15,"),
+    ("accent", "line 29: the back 'Cafe\u{301}' looks like 'Caf\u{e9}' on line 24,"),
+    ("spaces", "line 20: the back 'Waking \u{a0}Dragon' looks like 'Waking Dragon' on line 15,"),
+  )
 
-  with_tool(() => {
-    run = run_command("", input: text_in(backs, name))
-    expect run.exit_code == 1 and run.stdout == ""
-    expect run.stderr.starts_with("cardplan: line {line}:")
-    expect run.stderr.contains("on line {earlier},")
-  })
+  expect_refusal(text_in(backs, name), message)
 }
 
 test "backs that can be told apart are each printed" with scenarios {
-  with_tool(() => {
-    expect run_command("", input: text_in(backs, "different"))
-      == CommandResult { stdout: text_in(backs, "different_plan") }
-  })
+  expect_stored_plan(backs, "different")
 }
 
 test "real names that only come near to a slip are printed in full" with scenarios {
-  with_tool(() => {
-    expect run_command("", input: real_names) == CommandResult { stdout: real_names_plan }
-  })
+  expect_stored_plan(basic, "real_names")
 }
-
-fn text_in(files: [(Str, [u8])], name: Str) -> Text {
-  (files.first_where(file => file.0 == "{name}.txt") else panic("there's no {name}")).1.utf8_lossy()
-}
-
-fn quote_file(name: Str) -> Text { text_in(quotes, name) }
 
 test "a job with a real quote gets its plan and its bill" with scenarios {
   name =
     each("longer_run", "fewer_layouts", "both_savings", "shared_plate", "three_stocks", "two_boxes")
-  with_tool(() => {
-    expect run_command("", input: quote_file(name))
-      == CommandResult { stdout: quote_file("{name}_plan") }
-  })
+  expect_stored_plan(quotes, name)
 }
 
 test "a mistake in a quote is refused at its line" with scenarios {
@@ -139,29 +137,17 @@ test "a mistake in a quote is refused at its line" with scenarios {
     ("back plate price = 40\n", "", 2),
   )
 
-  with_tool(() => {
-    run = run_command("", input: quote_file("both_savings").replace(before, after))
-    expect run.exit_code == 1 and run.stdout == ""
-    expect run.stderr.starts_with("cardplan: line {line}:")
-  })
+  expect_refusal(text_in(quotes, "both_savings").replace(before, after), "line {line}:")
 }
 
 test "a stock that fills its blanks shows them like any other position" with scenarios {
   name = each("promos", "mixed_backs", "two_layouts", "two_stocks", "longer_run")
-  with_tool(() => {
-    expect run_command("", input: text_in(filled, name))
-      == CommandResult { stdout: text_in(filled, "{name}_plan") }
-  })
+  expect_stored_plan(filled, name)
 }
 
 test "naming a card to fill the blanks is refused at its line" with scenarios {
-  with_tool(() => {
-    expect run_command("", input: text_in(filled, "promos").replace("= yes", "= Phoenix"))
-      == CommandResult {
-        exit_code: 1,
-        stderr: "cardplan: line 12: fill blanks must be yes or no, not 'Phoenix'\n",
-      }
-  })
+  job = text_in(filled, "promos").replace("= yes", "= Phoenix")
+  expect_refusal(job, "line 12: fill blanks must be yes or no, not 'Phoenix'\n")
 }
 
 test "a missing file or a wrong option exits with 2" with scenarios {
