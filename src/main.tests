@@ -43,6 +43,19 @@ test "a job is read from a file or from standard input" with scenarios {
   expect_plan(input, text_in(basic, "small_plan"), arguments)
 }
 
+test "spares are rounded up to whole decks, and a cost isn't rounded" with scenarios {
+  expect_stored_plan(basic, "fractions", "--effort 1")
+}
+
+test "surplus is printed where it costs no more than another layout" with scenarios {
+  expect_stored_plan(basic, "surplus")
+}
+
+test "a job from Windows gets the same plan" with scenarios {
+  job = "\u{feff}" + text_in(basic, "surplus").replace("\n", "\r\n")
+  expect_plan(job, text_in(basic, "surplus_plan"))
+}
+
 test "a mistake in the job exits with 1, and prints no plan" with scenarios {
   (before, after, message) = each(
     ("2 x Bonus", "2 x Promo", "line 25: there's no [deck Promo]\n"),
@@ -50,6 +63,10 @@ test "a mistake in the job exits with 1, and prints no plan" with scenarios {
   )
 
   expect_refusal(small_job_file.replace(before, after), message)
+}
+
+test "a job that needs just over a billion of one card is refused" with scenarios {
+  expect_refusal(text_in(basic, "too_many"), "the deck Base needs more than")
 }
 
 test "a job that isn't UTF-8 is refused" with scenarios {
@@ -110,6 +127,7 @@ test "a back that looks like an earlier one is refused at its line" with scenari
     ("invisible", "line 19: the back 'Em\u{200b}ber' looks like 'Ember' on line 15,"),
     ("accent", "line 29: the back 'Cafe\u{301}' looks like 'Caf\u{e9}' on line 24,"),
     ("spaces", "line 20: the back 'Waking \u{a0}Dragon' looks like 'Waking Dragon' on line 15,"),
+    ("tab_and_space", "line 20: the back 'Old Lair' looks like 'Old Lair' on line 15,"),
   )
 
   expect_refusal(text_in(backs, name), message)
@@ -117,6 +135,10 @@ test "a back that looks like an earlier one is refused at its line" with scenari
 
 test "backs that can be told apart are each printed" with scenarios {
   expect_stored_plan(backs, "different")
+}
+
+test "backs with a tab in the same place are one, and it's shown as a space" with scenarios {
+  expect_stored_plan(backs, "tabs")
 }
 
 test "real names that only come near to a slip are printed in full" with scenarios {
@@ -155,7 +177,9 @@ test "a missing file or a wrong option exits with 2" with scenarios {
     expect run_command("x")
       == CommandResult { exit_code: 2, stderr: "cardplan: \"x\": no such file or folder\n" }
     expect run_command("--fast job.txt").exit_code == 2
-    expect run_command("--effort 0 job.txt").exit_code == 2
+    no_effort = run_command("--effort 0 job.txt")
+    expect no_effort.exit_code == 2 and no_effort.stdout == ""
+    expect no_effort.stderr.contains("effort")
     expect run_command("--help").stdout.contains("usage")
   })
 }
