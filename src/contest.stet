@@ -7,18 +7,18 @@ import ./pricing { Pricing }
 
 const entrants_per_round = [32, 16, 8, 4]
 
-// Returns the starts, and the ways that were found from them. Each round takes `steps` in all.
+// Returns the starts, and the ways that were found from them. Each round takes `work` in all.
 pub fn run_contest(
   pricing: Pricing,
   needs: [Need],
   take starts: List<List<Pattern>>,
-  steps: Int,
+  work: Int,
 ) -> List<List<Pattern>> {
   var found = pricing.cheapest_of_each_size(starts)
   for count in entrants_per_round {
     starts = pricing.ranked(starts)
     results = parallel.map(List.filled_by(count, at => at), at => {
-      pricing.ranked(improve(pricing, needs, starts[at % starts.size], steps / count, count + at))
+      pricing.ranked(improve(pricing, needs, starts[at % starts.size], work / count, count + at))
     })
 
     starts = results.map(ways => ways[0])

@@ -2,14 +2,9 @@
 //
 // Once both runs are fixed, sharing out the positions is a knapsack problem. The runs are found by
 // bisection, which can rule out a whole range of them with one knapsack.
+import ./budget { Budget, work_per_row }
 import ./pattern { Need, Pattern, Press }
 import ./sheet { max_extent }
-
-// How much more searching is allowed. It counts steps and not time, so that a job gets the same
-// plan on every machine.
-pub data Budget { left: Int }
-
-pub fn Budget.is_spent(self) -> Bool { @left <= 0 }
 
 pub data Runs { long: Int, short: Int }
 
@@ -76,7 +71,7 @@ pub simd fn Knapsack.may_fit(
 
       row.fill(Places(positions + 1))
       for on_long in 0..=positions {
-        budget.left -= 1 + positions / 128
+        budget.spend(work_per_row(positions))
         on_short =
           min(one_end.on_short(need.count, on_long), other_end.on_short(need.count, on_long))
         if on_short > positions { continue }

@@ -4,7 +4,7 @@ import ./pattern { total_run }
 
 fn solve(press: Press, counts: [Int], most_sheets: Int) -> Int? {
   needs = needs_of(counts)
-  var budget = Budget { left: 1_000_000 }
+  var budget = Budget(1_000_000)
   found = try two_layouts(press, needs, most_sheets, edit budget)
   expect covers(press, needs, found) and not budget.is_spent()
   total_run(found)
@@ -36,7 +36,7 @@ test "long runs aren't tried one by one, even where many of them tie" {
 }
 
 test "a knapsack's table is right on a sheet of any size" (seed: u64) {
-  var rng = random.new(seed), budget = Budget { left: 1_000_000 }
+  var rng = random.new(seed), budget = Budget(1_000_000)
   positions = rng.between(1, each(3 * lanes, 2 * many_positions))
   runs = Runs { long: rng.between(1, 30), short: rng.between(1, 30) }
   most = positions * (runs.long + runs.short) / 2
@@ -64,6 +64,6 @@ test "a knapsack's table is right on a sheet of any size" (seed: u64) {
 }
 
 test "a spent budget stops the search" {
-  var budget = Budget { left: 0 }
+  var budget = Budget(0)
   expect two_layouts(Press { positions: 2, minimum_run: 1 }, needs_of([5]), 9, edit budget) is none
 }

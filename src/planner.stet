@@ -21,7 +21,7 @@ import ./starts { by_backs }
 // How long to search. The time grows in step with it.
 pub type Effort = Int where 1 <= it <= 1_000_000
 
-const steps_per_effort = 40_000
+const work_per_effort = 40_000
 
 // One search can get stuck, so several run side by side. Their number is fixed, and not the number
 // of cores, so that a job gets the same plan on every machine.
@@ -184,9 +184,9 @@ fn Batch.plain_way(self) -> List<Pattern>? {
   Draft(@needs, @pricing.press.fewest_layouts(try @shares())).tidied(@pricing.press)
 }
 
-// Each round of a contest gets a third as many steps as the searches before it had.
-fn Batch.steps_per_round(self, effort: Effort) -> Int {
-  seeds.size * effort * steps_per_effort * budgeted_size(@pricing.press, @needs) / 3
+// Each round of a contest gets a third as much work as the searches before it had.
+fn Batch.work_per_round(self, effort: Effort) -> Int {
+  seeds.size * effort * work_per_effort * budgeted_size(@pricing.press, @needs) / 3
 }
 
 // Goes on from the ways that were found without breaks or shared plates. They stay in the running,
@@ -201,8 +201,8 @@ fn Batch.with_savings(self, ways: [List<Pattern>], effort: Effort) -> List<List<
     }
   }
 
-  steps = @steps_per_round(effort)
-  run_contest(@pricing, @needs, parallel.map(starts, way => @pricing.settled(@needs, way)), steps)
+  work = @work_per_round(effort)
+  run_contest(@pricing, @needs, parallel.map(starts, way => @pricing.settled(@needs, way)), work)
 }
 
 // Joins the ways that the boxes would get on stocks of their own. To save time, it returns none as
@@ -234,7 +234,7 @@ fn Batch.with_boxes_apart(
 ) -> List<List<Pattern>> {
   to_beat = ways.map(way => @pricing.cost(way)).min() else panic("a search always finds a way")
   start = @apart(boxes, effort, to_beat) else return ways
-  found = run_contest(@pricing, @needs, [start], @steps_per_round(effort) / 8)
+  found = run_contest(@pricing, @needs, [start], @work_per_round(effort) / 8)
   if found.any(way => @pricing.cost(way) < to_beat) { ways.append(found) }
   ways
 }
@@ -248,7 +248,7 @@ fn Batch.ways_to_print(self, boxes: [Batch], effort: Effort) -> List<List<Patter
     search(
       @pricing.press,
       @needs,
-      effort * steps_per_effort,
+      effort * work_per_effort,
       seed,
       (count, steps) => @cost_without_savings(count, steps),
     )

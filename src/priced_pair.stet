@@ -2,7 +2,8 @@
 //
 // It works as pair.stet does, but with a knapsack for each back, and it bisects on what the runs
 // weigh in place of their total.
-import ./pair { Budget, Knapsack, Places, Runs, lower }
+import ./budget { Budget, work_per_plate_row, work_to_try_pair }
+import ./pair { Knapsack, Places, Runs, lower }
 import ./pattern { Need, Pattern, Press }
 import ./pricing { Pricing, Weight }
 import ./room { Room }
@@ -40,7 +41,7 @@ fn PricedPair.share_two_plates(self, edit budget: Budget) -> List<Int>? {
   for index in 0..@knapsacks.size {
     var row = List.filled(free + 1, Places(@short.free + 1))
     for extra in 0..=free {
-      budget.left -= 2 + free / 128
+      budget.spend(work_per_plate_row(free))
       on_short = @extra_on_short(index, extra)
       if on_short > @short.free { continue }
       lower(edit row[extra..], table[index][..=free - extra], Places(on_short))
@@ -68,7 +69,7 @@ fn PricedPair.share_two_plates(self, edit budget: Budget) -> List<Int>? {
 // Returns how many positions each back gets on the long run. As with Knapsack.may_fit, it's none
 // only if no runs between these two can cover the needs, and it's exact if they're the same.
 fn PricedPair.shares(edit self, one_end: Runs, other_end: Runs, edit budget: Budget) -> List<Int>? {
-  budget.left -= 20 + 4 * @knapsacks.size
+  budget.spend(work_to_try_pair(@knapsacks.size))
   for edit one in @knapsacks {
     if not one.1.may_fit(one_end, other_end, edit budget) { return none }
   }

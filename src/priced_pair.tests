@@ -38,7 +38,7 @@ test "two layouts have the cheapest runs that their plates allow, and then the s
     }
   }
 
-  var budget = Budget { left: 1_000_000 }
+  var budget = Budget(1_000_000)
   found = cheapest_pair(
     pricing,
     needs,
@@ -56,7 +56,7 @@ test "two layouts have the cheapest runs that their plates allow, and then the s
 test "long runs aren't tried one by one" {
   pricing = Pricing(Stock { ..linen_with_breaks(), minimum_run: 100 }, [0, 0, 1, 1])
   needs = needs_of([900_000_000, 900_000_000, 900_000_000, 7])
-  var budget = Budget { left: 1_000_000 }
+  var budget = Budget(1_000_000)
   found = cheapest_pair(
     pricing,
     needs,

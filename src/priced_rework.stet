@@ -1,7 +1,7 @@
 // Proposes new layouts in place of a few old ones, as rework.stet does, but on given back plates
 // and with the runs at their real prices.
 import random { Rng }
-import ./pair { Budget }
+import ./budget { Budget, work_to_group, work_to_rework }
 import ./pattern { Need, Pattern, Press }
 import ./priced_pair { cheapest_pair }
 import ./pricing { Pricing, Weight }
@@ -55,7 +55,7 @@ pub fn rework(
   edit rng: Rng,
   edit budget: Budget,
 ) -> List<Pattern>? {
-  budget.left -= 20 + 12 * needs.size
+  budget.spend(work_to_rework(needs.size) + work_to_group(needs.size))
   if rooms is [only] {
     return [try only.one_layout(pricing, needs, pricing.longest_within(most), edit budget)]
   }

@@ -3,8 +3,8 @@
 // It takes the same kind of steps as search.stet. Each one first chooses the back plates of its new
 // layouts, which leaves a known amount to spend on their runs.
 import random { Rng }
+import ./budget { Budget, work_per_move, work_to_copy, work_to_find_rooms }
 import ./draft { Draft }
-import ./pair { Budget }
 import ./pattern { Need, Pattern }
 import ./priced_rework { rework }
 import ./pricing { Pricing, Weight, weight_of }
@@ -17,13 +17,7 @@ data Weighed { draft: Draft, excess: Weight }
 // The drafts that have one number of layouts.
 type Rung { current: Weighed, best: Weighed }
 
-type Search {
-  pricing: read Pricing,
-  rungs: Map<Int, Rung>,
-  rng: Rng,
-  budget: Budget,
-  first_budget: Int,
-}
+type Search { pricing: read Pricing, rungs: Map<Int, Rung>, rng: Rng, budget: Budget }
 
 // What some layouts weigh, with any back plates that aren't paid for already.
 fn weigh(pricing: Pricing, layouts: [Pattern], paid_for: [Size]) -> Weight {
@@ -82,7 +76,7 @@ fn Search.ceiling(edit self, from: Int, to: Int, previous: [Pattern]) -> Weight?
   if from != to { return excess - 1 }
 
   // Its start is good already, so it does best with a quarter of the usual tolerance.
-  share = tolerance(@budget, @first_budget, edit @rng) / F64(4 * to)
+  share = tolerance(@budget, edit @rng) / F64(4 * to)
   millionths = (share * 1e6).to_int() else panic("it's a share")
   excess + @pricing.weight(previous[0].run) / 1_000_000 * millionths
 }
@@ -103,7 +97,7 @@ fn Search.step(edit self, from: Int, to: Int) {
   }
 
   (rooms, paid_for) = plates_without(@pricing, draft, removed, plates)
-  @budget.left -= from * (2 + @pricing.press.positions / 8)
+  @budget.spend(work_to_find_rooms(from, @pricing.press.positions))
   kept = @rungs[from].current.excess - weigh(@pricing, previous, paid_for)
   needs = draft.needs_without(removed)
   most = if @ceiling(from, to, previous) is some(ceiling) {
@@ -118,7 +112,7 @@ fn Search.step(edit self, from: Int, to: Int) {
     excess: kept + weigh(@pricing, added, paid_for),
   }
 
-  @budget.left -= 8 * from  // Copying a draft takes time too.
+  @budget.spend(work_to_copy(from))
   next.draft.replace(removed, added)
   edit rung = @rungs.get_or_insert_by(to, () => Rung { current: next, best: next })
   if next.excess < rung.best.excess { rung.best = next }
@@ -131,7 +125,7 @@ pub fn improve(
   pricing: Pricing,
   needs: [Need],
   start: [Pattern],
-  steps: Int,
+  work: Int,
   seed: Int,
 ) -> List<List<Pattern>> {
   first = Weighed { draft: Draft(needs, start), excess: 0 }
@@ -139,8 +133,7 @@ pub fn improve(
     pricing,
     rungs: Map.of_pairs([(start.size, Rung { current: first, best: first })]),
     rng: random.new(seed),
-    budget: Budget { left: steps },
-    first_budget: steps,
+    budget: Budget(work),
   }
 
   var cheapest = start.size
@@ -148,7 +141,7 @@ pub fn improve(
     (from, to) =
       choose_rungs(cheapest, needs.size.ceil_div(pricing.press.positions), edit state.rng)
     state.step(from, to)
-    state.budget.left -= 10
+    state.budget.spend(work_per_move)
 
     weights = state.rungs.map((count, rung) => (rung.best.excess, count))
     cheapest = weights.min()?.1 else panic("the cheapest rung is always kept")

@@ -1,7 +1,8 @@
 // Proposes new layouts in place of a few old ones. The last two are always solved exactly, and any
 // before them are guesses.
 import random { Rng }
-import ./pair { Budget, two_layouts }
+import ./budget { Budget, work_to_rework }
+import ./pair { two_layouts }
 import ./pattern { Need, Pattern, Press }
 
 pub fn still_needed(needs: [Need], printed: Pattern) -> List<Need> {
@@ -85,7 +86,7 @@ pub fn rework(
 ) -> List<Pattern>? {
   require count >= 1
 
-  budget.left -= 20 + 8 * needs.size
+  budget.spend(work_to_rework(needs.size))
   if count == 1 {
     one = try press.one_layout(needs)
     return if one.run <= most_sheets { [one] } else { none }

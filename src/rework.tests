@@ -20,7 +20,7 @@ test "whatever is proposed covers the needs, within the limits that were set" (
   press = Press { positions, minimum_run }
   needs = needs_of(counts.map(small => Int(small)))
   previous = List.filled(2, Pattern { run: 7, cards: [0] })
-  var rng = random.new(seed), budget = Budget { left: 100_000 }
+  var rng = random.new(seed), budget = Budget(100_000)
   found = rework(press, needs, previous, count, most_sheets, edit rng, edit budget) else return
   expect covers(press, needs, found) and found.size == count and total_run(found) <= most_sheets
 }
@@ -31,7 +31,7 @@ test "two layouts can become three with fewer sheets" {
   previous = press.fewest_layouts(needs)
   expect total_run(previous) == 130
 
-  var rng = random.new(1), budget = Budget { left: 1_000_000 }, successes = 0
+  var rng = random.new(1), budget = Budget(1_000_000), successes = 0
   for _ in 0..100 {
     if rework(press, needs, previous, 3, 120, edit rng, edit budget) is not none { successes += 1 }
   }

@@ -1,5 +1,5 @@
 // What a back plate leaves for one more layout, once its other layouts have their backs.
-import ./pair { Budget }
+import ./budget { Budget, work_to_try_run }
 import ./pattern { Need, Pattern }
 import ./pricing { Pricing }
 
@@ -39,7 +39,7 @@ pub fn Room.one_layout(
 
   var low = pricing.press.minimum_run, high = longest
   while low < high {
-    budget.left -= needs.size
+    budget.spend(work_to_try_run(needs.size))
     middle = low + (high - low) / 2
     if @fits(pricing, by_back, middle) { high = middle } else { low = middle + 1 }
   }

@@ -3,7 +3,7 @@ import ./samples { linen_with_breaks }
 
 test "one layout uses the backs that its plate holds, and then the free positions" {
   pricing = Pricing(linen_with_breaks(), [0, 1, 2])
-  var room = Room(pricing, 1), budget = Budget { left: 1000 }
+  var room = Room(pricing, 1), budget = Budget(1000)
   room.serve(pricing, Pattern { run: 1, cards: [2, 0, 2], plate: 1 })
   room.serve(pricing, Pattern { run: 1, cards: [0, 0, 2], plate: 1 })
   room.serve(pricing, Pattern { run: 1, cards: [1, 1, 1], plate: 0 })

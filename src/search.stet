@@ -5,8 +5,8 @@
 // and two more, since two more can pay where one doesn't. Each step reworks a few layouts of one
 // draft, either to improve it or to give a neighbor a better one.
 import random { Rng }
+import ./budget { Budget, work_per_move, work_to_copy }
 import ./draft { Draft }
-import ./pair { Budget }
 import ./pattern { Need, Pattern, Press }
 import ./quote { Cost }
 import ./rework { rework }
@@ -30,7 +30,6 @@ type Search {
   rungs: Map<Int, Rung>,
   rng: Rng,
   budget: Budget,
-  first_budget: Int,
   ample_sheets: Int,  // It's more than any sensible draft has.
 }
 
@@ -59,8 +58,8 @@ pub fn choose_rungs(cheapest: Int, fewest: Int, edit rng: Rng) -> (Int, Int) {
 // How many new layouts a step makes.
 pub fn choose_size(edit rng: Rng) -> Int { [1, 2, 2, 3, 3, 3, 3, 4][rng.below(8)] }
 
-pub fn tolerance(budget: Budget, first_budget: Int, edit rng: Rng) -> F64 {
-  first_tolerance * F64(budget.left) / F64(first_budget) * rng.float() * rng.float()
+pub fn tolerance(budget: Budget, edit rng: Rng) -> F64 {
+  budget.tapered(first_tolerance) * rng.float() * rng.float()
 }
 
 // The most sheets that a step from one rung to another may end with.
@@ -68,7 +67,7 @@ fn Search.ceiling(edit self, from: Int, to: Int) -> Int {
   sheets = @rungs.get(to)?.current.sheets else return @ample_sheets
   if from != to { return sheets - 1 }
 
-  share = tolerance(@budget, @first_budget, edit @rng)
+  share = tolerance(@budget, edit @rng)
   sheets + ((share * F64(sheets) / F64(to * to)).to_int() else panic("it's a share of an Int"))
 }
 
@@ -88,7 +87,7 @@ fn Search.step(edit self, from: Int, to: Int) {
     rework(@press, needs, previous, added_count, most_sheets, edit @rng, edit @budget) else return
 
   var next = copy draft
-  @budget.left -= 8 * from  // Copying a draft takes time too.
+  @budget.spend(work_to_copy(from))
   next.replace(removed, added)
   edit rung = @rungs.get_or_insert_by(to, () => Rung { current: next, best: next })
   if next.sheets < rung.best.sheets { rung.best = next }
@@ -100,7 +99,7 @@ fn Search.step(edit self, from: Int, to: Int) {
 pub fn search(
   press: Press,
   needs: [Need],
-  steps_per_card: Int,
+  work_per_card: Int,
   seed: Int,
   cost: fn(Int, Int) -> Cost,
 ) -> List<List<Pattern>> {
@@ -108,13 +107,12 @@ pub fn search(
 
   start = Draft(needs, press.fewest_layouts(needs))
   fewest = start.patterns.size
-  first_budget = steps_per_card * budgeted_size(press, needs)
+  work = work_per_card * budgeted_size(press, needs)
   var state = Search {
     press,
     rungs: Map.of_pairs([(fewest, Rung { current: start, best: start })]),
     rng: random.new(seed),
-    budget: Budget { left: first_budget },
-    first_budget,
+    budget: Budget(work),
     ample_sheets: needs.sum(need => need.count + press.minimum_run) + press.minimum_run,
   }
 
@@ -122,7 +120,7 @@ pub fn search(
   while not state.budget.is_spent() {
     (from, to) = choose_rungs(cheapest, fewest, edit state.rng)
     state.step(from, to)
-    state.budget.left -= 10
+    state.budget.spend(work_per_move)
 
     costs = state.rungs.map((count, rung) => (cost(count, rung.best.sheets), count))
     cheapest = costs.min()?.1 else panic("the cheapest rung is always kept")

@@ -2,10 +2,10 @@ import ./models { SmallCounts, SmallMinimum, SmallPositions, best_total, covers,
 import ./pattern { total_run }
 
 // Returns the layouts and sheets of the cheapest that's found, when a sheet costs 1.
-fn cheapest(press: Press, counts: [Int], plate_price: Int, steps_per_card: Int) -> (Int, Int) {
+fn cheapest(press: Press, counts: [Int], plate_price: Int, work_per_card: Int) -> (Int, Int) {
   needs = needs_of(counts)
   found =
-    search(press, needs, steps_per_card, 0, (layouts, sheets) => layouts * plate_price + sheets)
+    search(press, needs, work_per_card, 0, (layouts, sheets) => layouts * plate_price + sheets)
   expect found.all(patterns => covers(press, needs, patterns))
   found
       .map(patterns => (patterns.size, total_run(patterns)))
