@@ -1,23 +1,16 @@
 // Makes a way to print one stock cheaper, at the real prices of its runs and back plates.
 //
-// It takes the same kind of steps as search.stet. Each one first chooses the back plates of its new
-// layouts, which leaves a known amount to spend on their runs.
+// A draft's score is how much more it weighs than the one that the search began with. Each move
+// first chooses the back plates of its new layouts, which leaves a known amount to spend on their
+// runs.
 import random { Rng }
-import ./budget { Budget, work_per_move, work_to_copy, work_to_find_rooms }
+import ./budget { Budget, work_to_find_rooms }
 import ./draft { Draft }
+import ./ladder { Ladder, Move, Proposal, Scored }
 import ./pattern { Need, Pattern }
 import ./priced_rework { rework }
 import ./pricing { Pricing, Weight, weight_of }
 import ./room { Room }
-import ./search { choose_layouts, choose_rungs, choose_size, tolerance }
-
-// `excess` is how much more the draft weighs than the one that the search began with.
-data Weighed { draft: Draft, excess: Weight }
-
-// The drafts that have one number of layouts.
-type Rung { current: Weighed, best: Weighed }
-
-type Search { pricing: read Pricing, rungs: Map<Int, Rung>, rng: Rng, budget: Budget }
 
 // What some layouts weigh, with any back plates that aren't paid for already.
 fn weigh(pricing: Pricing, layouts: [Pattern], paid_for: [Size]) -> Weight {
@@ -70,53 +63,34 @@ fn plates_without(
   (rooms, in_use)
 }
 
-// The most excess that a step from one rung to another may end with, or none if there's no limit.
-fn Search.ceiling(edit self, from: Int, to: Int, previous: [Pattern]) -> Weight? {
-  excess = try @rungs.get(to)?.current.excess
-  if from != to { return excess - 1 }
-
-  // Its start is good already, so it does best with a quarter of the usual tolerance.
-  share = tolerance(@budget, edit @rng) / F64(4 * to)
+// The weight that a move may add, as a share of the first run that it removes.
+fn allowance(pricing: Pricing, move: Move, tolerance: F64) -> Weight {
+  // This search's start is good already, so it does best with a quarter of the usual tolerance.
+  share = tolerance / F64(4 * move.start.draft.patterns.size)
   millionths = (share * 1e6).to_int() else panic("it's a share")
-  excess + @pricing.weight(previous[0].run) / 1_000_000 * millionths
+  pricing.weight(move.previous[0].run) / 1_000_000 * millionths
 }
 
-// Tries to turn the draft that has `from` layouts into a good one with `to`.
-fn Search.step(edit self, from: Int, to: Int) {
-  added_count = choose_size(edit @rng)
-  removed_count = added_count + from - to
-  if not @rungs.has(from) or not (1 <= removed_count <= from) { return }
-
-  draft = @rungs[from].current.draft
-  removed = choose_layouts(draft, @pricing.press, removed_count, edit @rng)
-  previous = removed.map(index => draft.patterns[index])
-  plates = if @pricing.back_count == 1 {
-    List.filled(added_count, Size(0))
+fn propose(pricing: Pricing, move: Move, edit rng: Rng, edit budget: Budget) -> Proposal? {
+  draft = move.start.draft
+  plates = if pricing.back_count == 1 {
+    List.filled(move.added_count, Size(0))
   } else {
-    choose_plates(draft, previous, added_count, edit @rng)
+    choose_plates(draft, move.previous, move.added_count, edit rng)
   }
 
-  (rooms, paid_for) = plates_without(@pricing, draft, removed, plates)
-  @budget.spend(work_to_find_rooms(from, @pricing.press.positions))
-  kept = @rungs[from].current.excess - weigh(@pricing, previous, paid_for)
-  needs = draft.needs_without(removed)
-  most = if @ceiling(from, to, previous) is some(ceiling) {
-    ceiling - kept - plates_weight(@pricing, plates, paid_for)
+  (rooms, paid_for) = plates_without(pricing, draft, move.removed, plates)
+  budget.spend(work_to_find_rooms(draft.patterns.size, pricing.press.positions))
+  kept = move.start.score - weigh(pricing, move.previous, paid_for)
+  ceiling = move.ceiling(budget, edit rng, tolerance => allowance(pricing, move, tolerance))
+  most = if ceiling is some(highest) {
+    highest - kept - plates_weight(pricing, plates, paid_for)
   } else {
-    @pricing.weight(@pricing.longest_run()) * added_count
+    pricing.weight(pricing.longest_run()) * move.added_count
   }
 
-  added = rework(@pricing, needs, previous, rooms, most, edit @rng, edit @budget) else return
-  var next = Weighed {
-    draft: @rungs[from].current.draft,
-    excess: kept + weigh(@pricing, added, paid_for),
-  }
-
-  @budget.spend(work_to_copy(from))
-  next.draft.replace(removed, added)
-  edit rung = @rungs.get_or_insert_by(to, () => Rung { current: next, best: next })
-  if next.excess < rung.best.excess { rung.best = next }
-  rung.current = next
+  added = try rework(pricing, move.needs(), move.previous, rooms, most, edit rng, edit budget)
+  Proposal { score: kept + weigh(pricing, added, paid_for), added }
 }
 
 // Returns the best way that was found for each of a few numbers of layouts. The cheapest of them
@@ -128,25 +102,13 @@ pub fn improve(
   work: Int,
   seed: Int,
 ) -> List<List<Pattern>> {
-  first = Weighed { draft: Draft(needs, start), excess: 0 }
-  var state = Search {
-    pricing,
-    rungs: Map.of_pairs([(start.size, Rung { current: first, best: first })]),
-    rng: random.new(seed),
-    budget: Budget(work),
-  }
+  var ladder = Ladder(pricing.press, needs, Scored { draft: Draft(needs, start), score: 0 })
+  ladder.climb(
+    work,
+    seed,
+    one => one.score,
+    (move, rng, budget) => propose(pricing, move, edit rng, edit budget),
+  )
 
-  var cheapest = start.size
-  while not state.budget.is_spent() {
-    (from, to) =
-      choose_rungs(cheapest, needs.size.ceil_div(pricing.press.positions), edit state.rng)
-    state.step(from, to)
-    state.budget.spend(work_per_move)
-
-    weights = state.rungs.map((count, rung) => (rung.best.excess, count))
-    cheapest = weights.min()?.1 else panic("the cheapest rung is always kept")
-    state.rungs.retain((count, _) => cheapest - 1 <= count <= cheapest + 2)
-  }
-
-  state.rungs.map((_, rung) => pricing.settled(needs, rung.best.draft.patterns))
+  ladder.best_ways(draft => pricing.settled(needs, draft.patterns))
 }
