@@ -8,8 +8,9 @@ import ./budget { Budget, work_to_find_rooms }
 import ./draft { Draft }
 import ./ladder { Ladder, Move, Proposal, Scored }
 import ./pattern { Need, Pattern }
-import ./priced_rework { rework }
+import ./priced_gap { PricedGap }
 import ./pricing { Pricing, Weight, weight_of }
+import ./rework { rework }
 import ./room { Room }
 
 // What some layouts weigh, with any back plates that aren't paid for already.
@@ -89,7 +90,8 @@ fn propose(pricing: Pricing, move: Move, edit rng: Rng, edit budget: Budget) -> 
     pricing.weight(pricing.longest_run()) * move.added_count
   }
 
-  added = try rework(pricing, move.needs(), move.previous, rooms, most, edit rng, edit budget)
+  gap = PricedGap { pricing, rooms, most }
+  added = try rework(gap, move.needs(), move.previous, edit rng, edit budget)
   Proposal { score: kept + weigh(pricing, added, paid_for), added }
 }
 

@@ -9,6 +9,7 @@ import ./ladder { Ladder, Move, Proposal, Scored }
 import ./pattern { Need, Pattern, Press, total_run }
 import ./quote { Cost }
 import ./rework { rework }
+import ./sheet_gap { SheetGap }
 
 // The budget grows with the problem, up to this many cards and positions.
 const largest_budgeted_size = 1_000
@@ -34,16 +35,13 @@ fn propose(
   draft = move.start.draft
   kept = draft.sheets - total_run(move.previous)
   ceiling = move.ceiling(budget, edit rng, tolerance => allowance(draft, tolerance))
-  most_sheets = Int(ceiling else ample_sheets) - kept
-  added = try rework(
+  gap = SheetGap {
     press,
-    move.needs(),
-    move.previous,
-    move.added_count,
-    most_sheets,
-    edit rng,
-    edit budget,
-  )
+    count: move.added_count,
+    most_sheets: Int(ceiling else ample_sheets) - kept,
+  }
+
+  added = try rework(gap, move.needs(), move.previous, edit rng, edit budget)
   Proposal { score: kept + total_run(added), added }
 }
 
