@@ -7,11 +7,12 @@ import system
 import ./job_file
 import ./planner
 import ./report
+import ./ways { Effort }
 
 // Shares a game's cards among printing sheets, and chooses how many of each sheet to print.
 data Options {
-  file: cli.File?,              // the pledges, deck lists, spoilage allowance and printer's prices
-  effort: planner.Effort = 10,  // how long to search for a cheaper plan
+  file: cli.File?,      // the pledges, deck lists, spoilage allowance and printer's prices
+  effort: Effort = 10,  // how long to search for a cheaper plan
 }
 
 Options is cli.Cli { file as "FILE" }

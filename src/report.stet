@@ -3,8 +3,8 @@ import unicode { Align, format_table }
 import ./choice { Candidate, layouts_on, sheets_on }
 import ./codes { Drawing, back_codes, card_code, tell_backs_apart }
 import ./job { Price, Stock }
+import ./outcome { Outcome }
 import ./plan { Layout, Plan }
-import ./planner { Outcome }
 import ./quote { Cost, plates_cost, sheet_price }
 import ./sheet { Turn, row_name }
 import ./sorting
