@@ -9,29 +9,37 @@ import ./sharing
 
 // The cards go in the order of the deck lists, so that the piles of one deck lie together.
 fn in_list_order(batch: Batch, found: Pattern) -> List<Size?> {
-  found.cards.sorted().map(card => some(batch.cards[card]))
+  found.cards.sorted().map(card => some(batch.cards[card].index))
+}
+
+// For each back's rank, gives one of the job's cards that has that back.
+fn sample_of_each_back(batch: Batch) -> List<Size?> {
+  var samples = List<Size?>.filled(batch.pricing.back_count, none)
+  for card, rank in batch.pricing.backs { samples[rank] = batch.cards[card].index }
+  samples
 }
 
 // Returns what's in each position of each layout's front, and of each back plate.
 fn arrange(batch: Batch, way: [Pattern]) -> (List<List<Size?>>, List<List<Size?>>) {
-  var fronts = way.map(found => in_list_order(batch, found)), backs = List<List<Size?>>()
-  if batch.terms.back_plate_price is none { return (fronts, backs) }
+  var fronts = way.map(found => in_list_order(batch, found)), plates = List<List<Size?>>()
+  if batch.terms.back_plate_price is none { return (fronts, plates) }
 
+  samples = sample_of_each_back(batch)
   users = List.filled_by(way.size, at => at).group_by(at => way[at].plate)
   for number, plate in sharing.plates_of(way, batch.pricing.backs) {
     if users[number] is [only] {
-      backs.push(fronts[only])
+      plates.push(fronts[only])
       continue
     }
 
-    backs.push(plate.map(back => some(batch.back_cards[back])))
+    plates.push(plate.map(rank => samples[rank]))
     for at in users[number] {
       positions = sharing.placed(way[at].cards, plate, batch.pricing.backs)
-      fronts[at] = positions.map(position => position.map(card => batch.cards[card]))
+      fronts[at] = positions.map(position => position.map(card => batch.cards[card].index))
     }
   }
 
-  (fronts, backs)
+  (fronts, plates)
 }
 
 // `first_plate` is the index that the first of these back plates will have in the plan.
@@ -42,7 +50,7 @@ pub fn lay_out(batch: Batch, way: [Pattern], first_plate: Size) -> (List<Layout>
   claim printing_on(result.0, batch.stock, batch.terms)
     == way.sum(found => quoted_run(batch.terms, found.run * batch.terms.run_step))
 
-  (fronts, backs) = arrange(batch, way)
+  (fronts, plates) = arrange(batch, way)
   layouts = List.filled_by(way.size, at => Layout {
     stock: batch.stock,
     run: way[at].run * batch.terms.run_step,
@@ -51,5 +59,5 @@ pub fn lay_out(batch: Batch, way: [Pattern], first_plate: Size) -> (List<Layout>
   })
 
   plate_count = batch.pricing.back_plates(way)
-  (layouts, List.filled_by(plate_count, at => BackPlate { stock: batch.stock, backs: backs[at] }))
+  (layouts, List.filled_by(plate_count, at => BackPlate { stock: batch.stock, backs: plates[at] }))
 }

@@ -1,5 +1,6 @@
 // The codes that the printer reads. A grid has no room for names, so cards are #1, #2 and so on,
 // and backs are b1, b2 and so on.
+import ./backs { BackNumber, number_backs }
 import ./job { Card }
 import ./plan { Plan }
 import ./sheet { Side, card_at }
@@ -13,7 +14,7 @@ pub proof fn card_codes_differ(one: Size, other: Size) {
   claim card_code(one) != blank
 }
 
-fn back_code(number: Int) -> Text { "b{number}" }
+fn back_code(number: BackNumber) -> Text { "b{number + 1}" }
 
 // Each card has a code for its back, which it shares with just the cards that have the same back.
 pub spec fn tell_backs_apart(codes: [Text], cards: [Card]) -> Bool {
@@ -24,30 +25,10 @@ pub spec fn tell_backs_apart(codes: [Text], cards: [Card]) -> Bool {
     }
 }
 
-// Numbers the backs from 1, in the order that they first appear.
-fn back_numbers(cards: [Card]) -> Map<Text, Int> {
-  claim every card in cards { result.has(card.back) }
-  claim every one, number in result {
-    every other, other_number in result {
-      if number == other_number { one == other }
-    }
-  }
-
-  var numbers = Map<Text, Int>()
-  for card in cards {
-    invariant every _, number in numbers { number <= numbers.size }
-
-    if not numbers.has(card.back) { numbers[card.back] = numbers.size + 1 }
-  }
-
-  numbers
-}
-
 pub fn back_codes(cards: [Card]) -> List<Text> {
   claim tell_backs_apart(result, cards)
 
-  numbers = back_numbers(cards)
-  cards.map(card => back_code(numbers[card.back]))
+  number_backs(cards).map(number => back_code(number))
 }
 
 // What's written in each position of a layout's two sides, in rows from the top.

@@ -70,10 +70,3 @@ pub fn Job.cards_by_stock(self) -> List<List<Size>> {
   for index, card in @cards { groups[card.stock].push(index) }
   groups
 }
-
-// For each card, gives the first card that has the same back. That puts backs in their codes'
-// order.
-pub fn Job.first_with_same_back(self) -> List<Size> {
-  var firsts = Map<Text, Size>()
-  List.filled_by(@cards.size, card => firsts.get_or_insert(@cards[card].back, card))
-}

@@ -1,6 +1,6 @@
 // Plans a whole job, one stock at a time.
 import ./arrangement { lay_out }
-import ./batch { Batch }
+import ./batch { Batch, cards_to_print }
 import ./choice {
   Candidate, choice_is_printed, chosen_plates_are_made, find_best, is_best_choice,
   other_stocks_are_ignored,
@@ -37,9 +37,7 @@ pub fn plan_job(job: Job, effort: Effort) -> Outcome {
   claim if succeeds { result.plan.job == job }
 
   demand = Demand.of(job)
-  cards_by_stock = job.cards_by_stock()
-  shares_plates = job.stocks.any(stock => stock.back_plate_price is not none)
-  same_back = if shares_plates { job.first_with_same_back() } else { List<Size>() }
+  cards_by_stock = cards_to_print(job, demand)
   var layouts = List<Layout>(), plates = List<BackPlate>(), candidates = List<List<Candidate>>()
   for stock in 0..job.stocks.size {
     invariant candidates.size == stock
@@ -51,8 +49,8 @@ pub fn plan_job(job: Job, effort: Effort) -> Outcome {
       choice_is_printed(candidates[done], layouts, done, job.stocks[done])
     }
 
-    batch = Batch.of(job, demand, stock, cards_by_stock[stock], same_back)
-    ways = ways_to_print(batch, batch.boxes(job, demand, same_back), effort)
+    batch = Batch(stock, job.stocks[stock], cards_by_stock[stock])
+    ways = ways_to_print(batch, effort)
     (its_layouts, its_candidates, its_plates) = choose(batch, ways, plates.size)
 
     // One stock's layouts don't count toward another's choice.
