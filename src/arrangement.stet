@@ -15,7 +15,7 @@ fn in_list_order(batch: Batch, found: Pattern) -> List<Size?> {
 // For each back's rank, gives one of the job's cards that has that back.
 fn sample_of_each_back(batch: Batch) -> List<Size?> {
   var samples = List<Size?>.filled(batch.pricing.back_count, none)
-  for card, rank in batch.pricing.backs { samples[rank] = batch.cards[card].index }
+  for card, rank in batch.pricing.back_ranks { samples[rank] = batch.cards[card].index }
   samples
 }
 
@@ -26,7 +26,7 @@ fn arrange(batch: Batch, way: [Pattern]) -> (List<List<Size?>>, List<List<Size?>
 
   samples = sample_of_each_back(batch)
   users = List.filled_by(way.size, at => at).group_by(at => way[at].plate)
-  for number, plate in sharing.plates_of(way, batch.pricing.backs) {
+  for number, plate in sharing.plates_of(way, batch.pricing.back_ranks) {
     if users[number] is [only] {
       plates.push(fronts[only])
       continue
@@ -34,7 +34,7 @@ fn arrange(batch: Batch, way: [Pattern]) -> (List<List<Size?>>, List<List<Size?>
 
     plates.push(plate.map(rank => samples[rank]))
     for at in users[number] {
-      positions = sharing.placed(way[at].cards, plate, batch.pricing.backs)
+      positions = sharing.placed(way[at].cards, plate, batch.pricing.back_ranks)
       fronts[at] = positions.map(position => position.map(card => batch.cards[card].index))
     }
   }
@@ -59,5 +59,8 @@ pub fn lay_out(batch: Batch, way: [Pattern], first_plate: Size) -> (List<Layout>
   })
 
   plate_count = batch.pricing.back_plates(way)
-  (layouts, List.filled_by(plate_count, at => BackPlate { stock: batch.stock, backs: plates[at] }))
+  (
+    layouts,
+    List.filled_by(plate_count, at => BackPlate { stock: batch.stock, sample_cards: plates[at] }),
+  )
 }

@@ -25,7 +25,7 @@ pub spec fn tell_backs_apart(codes: [Text], cards: [Card]) -> Bool {
     }
 }
 
-pub fn back_codes(cards: [Card]) -> List<Text> {
+pub fn back_codes_of(cards: [Card]) -> List<Text> {
   claim tell_backs_apart(result, cards)
 
   number_backs(cards).map(number => back_code(number))
@@ -34,9 +34,9 @@ pub fn back_codes(cards: [Card]) -> List<Text> {
 // What's written in each position of a layout's two sides, in rows from the top.
 pub data Drawing { front: List<List<Text>>, back: List<List<Text>> }
 
-pub fn Drawing.of(plan: Plan, index: Size, backs: [Text]) -> Drawing {
+pub fn Drawing.of(plan: Plan, index: Size, back_codes: [Text]) -> Drawing {
   require index < plan.layouts.size
-  proved require tell_backs_apart(backs, plan.job.cards)
+  proved require tell_backs_apart(back_codes, plan.job.cards)
   spec layout = plan.layouts[index]
   spec stock = plan.job.stocks[layout.stock]
   spec grid = stock.grid
@@ -51,12 +51,12 @@ pub fn Drawing.of(plan: Plan, index: Size, backs: [Text]) -> Drawing {
     if grid.is_same_paper(stock.turn, row, column, back_row, back_column) {
       if card_at(layout.cards, row * grid.columns + column) is some(card) {
         result.front[row][column] == card_code(card)
-          and result.back[back_row][back_column] == backs[card]
+          and result.back[back_row][back_column] == back_codes[card]
       } else {
         result.front[row][column] == blank
           and result.back[back_row][back_column]
             == if plan.behind(layout, row * grid.columns + column) is some(other) {
-              backs[other]
+              back_codes[other]
             } else {
               blank
             }
@@ -67,7 +67,7 @@ pub fn Drawing.of(plan: Plan, index: Size, backs: [Text]) -> Drawing {
   (front, back) = plan.sides(index)
   Drawing {
     front: written(front, card => card_code(card)),
-    back: written(back, card => backs[card]),
+    back: written(back, card => back_codes[card]),
   }
 }
 

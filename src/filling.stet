@@ -20,11 +20,12 @@ spec fn is_filled_from(stock: Stock, before: Layout, after: Layout) -> Bool {
     }
 }
 
-// `backs` is what the layout's back plate has so far, and is empty if it has no separate one.
+// `sample_cards` is what the layout's back plate has so far, and is empty if it has no separate
+// one.
 fn filled_front(
   layout: Layout,
   positions: Int,
-  backs: [Size?],
+  sample_cards: [Size?],
   edit filler: Filler,
 ) -> List<Size?> {
   require positions >= 0
@@ -34,7 +35,8 @@ fn filled_front(
 
   var cards = List<Size?>()
   for at in 0..positions {
-    card = card_at(layout.cards, at) else filler.pick(layout.stock, card_at(backs, at), layout.run)
+    card = card_at(layout.cards, at)
+      else filler.pick(layout.stock, card_at(sample_cards, at), layout.run)
     cards.push(card)
   }
 
@@ -42,8 +44,8 @@ fn filled_front(
 }
 
 // Where a plate has nothing yet, it gets the back of the card in front.
-fn filled_backs(backs: [Size?], front: [Size?]) -> List<Size?> {
-  List.filled_by(front.size, at => card_at(backs, at) else front[at])
+fn filled_plate(sample_cards: [Size?], front: [Size?]) -> List<Size?> {
+  List.filled_by(front.size, at => card_at(sample_cards, at) else front[at])
 }
 
 pub fn with_blanks_filled(take plan: Plan) -> Plan {
@@ -67,9 +69,9 @@ pub fn with_blanks_filled(take plan: Plan) -> Plan {
     if not stock.fills_blanks { continue }
 
     if layout.back_plate is some(plate) {
-      edit backs = plates[plate].backs
-      layout.cards = filled_front(layout, stock.grid.positions(), backs, edit filler)
-      backs = filled_backs(backs, layout.cards)
+      edit sample_cards = plates[plate].sample_cards
+      layout.cards = filled_front(layout, stock.grid.positions(), sample_cards, edit filler)
+      sample_cards = filled_plate(sample_cards, layout.cards)
     } else {
       layout.cards = filled_front(layout, stock.grid.positions(), [], edit filler)
     }

@@ -26,9 +26,10 @@ test "on a shared plate, a blank gets a card with the back that any other layout
     Layout { stock: 0, run: 1000, cards: [none, none, 1], back_plate: 0 },
   ]
 
-  plan = filled(linen_with_back_plates(), layouts, [BackPlate { stock: 0, backs: [0, 0, 1] }])
+  plan =
+    filled(linen_with_back_plates(), layouts, [BackPlate { stock: 0, sample_cards: [0, 0, 1] }])
   expect plan.layouts[each(0, 1)].cards == [0, 0, 1, 0, 0, 0]
-  expect plan.back_plates == [BackPlate { stock: 0, backs: [0, 0, 1, 0, 0, 0] }]
+  expect plan.back_plates == [BackPlate { stock: 0, sample_cards: [0, 0, 1, 0, 0, 0] }]
 }
 
 test "a layout with a plate of its own can take any back" {
@@ -37,7 +38,7 @@ test "a layout with a plate of its own can take any back" {
     Layout { stock: 0, run: 22, cards: [1, 1, 1, 1, 1], back_plate: 1 },
   ]
 
-  plates = layouts.map(layout => BackPlate { stock: 0, backs: layout.cards })
+  plates = layouts.map(layout => BackPlate { stock: 0, sample_cards: layout.cards })
   plan = filled(linen_with_back_plates(), layouts, plates)
   expect plan.sides(0) == ([[0, 0, 0], [0, 0, 1]], [[0, 0, 0], [1, 0, 0]])
 }

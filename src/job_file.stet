@@ -212,10 +212,10 @@ spec fn names_no_unknown_stock(settings: Settings, stocks: Names) -> Bool {
   if settings.get("stock") is some(stock) { stocks.indexes.has(unicode.name_key(stock.value)) }
 }
 
-fn check_back(form: Form, edit backs: Spellings) {
+fn check_back(form: Form, edit spellings: Spellings) {
   back = form.optional("back") else return
   slips.check_name(back.line, back.value)
-  backs.add(back)
+  spellings.add(back)
 }
 
 // `deck` is the index that this deck will have. A card's own back or stock overrides the deck's.
@@ -223,7 +223,7 @@ fn read_deck(
   section: Section,
   deck: Size,
   stocks: Names,
-  edit backs: Spellings,
+  edit spellings: Spellings,
 ) -> (Deck, List<Card>) {
   claim if succeeds {
     names_no_unknown_stock(section.settings, stocks)
@@ -234,14 +234,14 @@ fn read_deck(
 
   // The deck's settings have to be right even if every card overrides them.
   if deck_form.optional("stock") is some(stock) { _ = stocks.find(stock.line, stock.value) }
-  check_back(deck_form, edit backs)
+  check_back(deck_form, edit spellings)
 
   var cards = List<Card>(), names = Names { kind: "card" }
   for item in listed_items(section) {
     slips.check_name(item.line, item.name)
     names.add(item.line, item.name)
     form = Form(item.line, "the card {item.name}", item.settings, ["stock", "back"])
-    check_back(form, edit backs)
+    check_back(form, edit spellings)
     back = form.optional("back") else deck_form.required("back")
     stock = form.optional("stock") else deck_form.required("stock")
     cards.push(Card {
@@ -291,12 +291,12 @@ pub fn parse(file: Str) -> Job {
   _ = names_of("pledge", outline.sections)
 
   var stocks = List<Stock>(), decks = List<Deck>(), cards = List<Card>(), pledges = List<Pledge>()
-  var backs = Spellings()
+  var spellings = Spellings()
   for section in outline.sections {
     match section.kind {
       "stock" => stocks.push(read_stock(section))
       "deck" => {
-        (deck, its_cards) = read_deck(section, decks.size, stock_names, edit backs)
+        (deck, its_cards) = read_deck(section, decks.size, stock_names, edit spellings)
         decks.push(deck)
         cards.append(its_cards)
       }

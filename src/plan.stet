@@ -12,8 +12,9 @@ import ./sheet { Side, card_at }
 // `back_plate` is an index into the plan's, or none if the stock has one price for both sides.
 pub data Layout { stock: Size, run: Int, cards: List<Size?>, back_plate: Size? = none }
 
-// `backs` is laid out like a layout's cards, and has a card whose back is printed behind each.
-pub data BackPlate { stock: Size, backs: List<Size?> }
+// `sample_cards` is laid out like a layout's cards. The plate prints each one's back behind its
+// position, so any other card with that back would do as well.
+pub data BackPlate { stock: Size, sample_cards: List<Size?> }
 
 pub type Fault =
   | unprintable_layout
@@ -62,7 +63,7 @@ pub spec fn no_longer_run_is_cheaper(job: Job, layouts: [Layout]) -> Bool {
 pub spec fn BackPlate.serves(self, job: Job, layout: Layout) -> Bool {
   @stock == layout.stock and every position, front in layout.cards {
     if front is some(card) {
-      card_at(@backs, position) is some(behind)
+      card_at(@sample_cards, position) is some(behind)
         and job.cards.get(behind)?.back == job.cards.get(card)?.back
     }
   }
@@ -131,7 +132,7 @@ fn plate_is_right(job: Job, layout: Layout, plates: [BackPlate]) -> Bool {
 
   for position, front in layout.cards {
     card = front else continue
-    behind = card_at(plate.backs, position) else return false
+    behind = card_at(plate.sample_cards, position) else return false
     if behind >= job.cards.size or job.cards[behind].back != job.cards[card].back { return false }
   }
 
@@ -217,7 +218,7 @@ pub fn Plan.surplus(self, card: Size) -> Int {
 // A card whose back is printed behind a position of the front.
 pub spec fn Plan.behind(self, layout: Layout, position: Int) -> Size? {
   plate = layout.back_plate else return card_at(layout.cards, position)
-  card_at((try @back_plates.get(plate)).backs, position)
+  card_at((try @back_plates.get(plate)).sample_cards, position)
 }
 
 // Returns the front and the back of a layout.
@@ -243,7 +244,7 @@ pub fn Plan.sides(self, index: Size) -> (Side, Side) {
   stock = @job.stocks[layout.stock]
   front = stock.grid.front(layout.cards)
   back = if layout.back_plate is some(plate) {
-    stock.grid.back(stock.turn, stock.grid.front(@back_plates[plate].backs))
+    stock.grid.back(stock.turn, stock.grid.front(@back_plates[plate].sample_cards))
   } else {
     stock.grid.back(stock.turn, front)
   }

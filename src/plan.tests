@@ -56,8 +56,8 @@ test "a run that would cost less if it were longer is refused" {
   expect checked([Layout { ..base, run: 1601 }, foil], job) fails :longer_run_is_cheaper
 }
 
-const base_plate = BackPlate { stock: 0, backs: [0, 0, 0, 1] }
-const foil_plate = BackPlate { stock: 1, backs: [2, 2, 2] }
+const base_plate = BackPlate { stock: 0, sample_cards: [0, 0, 0, 1] }
+const foil_plate = BackPlate { stock: 1, sample_cards: [2, 2, 2] }
 
 // Checks two linen layouts and a foil one, which use these plates.
 fn checked_on(used: [Size?], plates: List<BackPlate>) -> Plan {
@@ -78,7 +78,7 @@ test "a back plate is paid for once, and is the back of each layout that uses it
 }
 
 test "a plate that puts the wrong back or none behind a card is refused" {
-  wrong = BackPlate { stock: 0, backs: each([0, 0, 1, 0], [0, 0, 0], [0, 0, 0, 3]) }
+  wrong = BackPlate { stock: 0, sample_cards: each([0, 0, 1, 0], [0, 0, 0], [0, 0, 0, 3]) }
   expect checked_on([0, 0, 1], [wrong, foil_plate]) fails :wrong_back_plate
   expect checked_on([0, each(none, 2), 1], [base_plate, foil_plate]) fails :wrong_back_plate
 }

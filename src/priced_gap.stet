@@ -43,7 +43,7 @@ pub PricedGap is Gap {
   fn cards_for(self, needs: [Need], run: Int, tolerance: Int) -> List<Size> {
     room = @rooms[0]
     var layout = Pattern { run, cards: [] }
-    for back, alike in needs.group_by(need => @pricing.backs[need.card]) {
+    for back, alike in needs.group_by(need => @pricing.back_ranks[need.card]) {
       if room.held[back] == 0 { continue }
       press = Press { ..@pricing.press, positions: room.held[back] }
       layout.cards.append(fill(press, alike, run, tolerance))

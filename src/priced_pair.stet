@@ -154,10 +154,10 @@ pub fn cheapest_pair(
   var low = pricing.weight(pricing.lengthened(pricing.press.fewest_sheets(needs)))
   if needs.size > 2 * pricing.press.positions or most < low { return none }
 
-  by_back = needs.sorted_by(need => pricing.backs[need.card])
+  by_back = needs.sorted_by(need => pricing.back_ranks[need.card])
   var pair = PricedPair { pricing, long, short, knapsacks: [] }
-  for alike in by_back.chunks_by(need => pricing.backs[need.card]) {
-    back = pricing.backs[alike[0].card]
+  for alike in by_back.chunks_by(need => pricing.back_ranks[need.card]) {
+    back = pricing.back_ranks[alike[0].card]
     positions = max(long.held[back] + long.free, short.held[back] + short.free)
     if alike.size > 2 * positions { return none }
     pair.knapsacks.push((back, Knapsack(Press { ..pricing.press, positions }, alike)))

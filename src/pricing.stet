@@ -1,4 +1,5 @@
 // A stock's quote as the search sees it, with runs counted in the printer's steps.
+import ./backs { BackRank }
 import ./choice { Candidate }
 import ./draft { Draft }
 import ./job { Price, Stock, max_count }
@@ -14,16 +15,17 @@ const cost_scale = 10 * max_count
 
 pub fn weight_of(price: Price) -> Weight { i128(price.units) * cost_scale }
 
-// `backs` has the number of each card's back. They're all 0 if there are no back plates to share.
-pub data Pricing { quote: Quote, press: Press, backs: List<Size>, back_count: Size }
+// `back_ranks` has the rank of each card's back. They're all 0 if there are no back plates to
+// share.
+pub data Pricing { quote: Quote, press: Press, back_ranks: List<BackRank>, back_count: Size }
 
-pub fn Pricing.new(stock: Stock, take backs: List<Size>) -> Pricing {
+pub fn Pricing.new(stock: Stock, take back_ranks: List<BackRank>) -> Pricing {
   minimum_run = stock.minimum_run.ceil_div(stock.run_step)
   Pricing {
     quote: Quote(stock),
     press: Press { positions: stock.grid.positions(), minimum_run },
-    back_count: 1 + (backs.max() else 0),
-    backs,
+    back_count: 1 + (back_ranks.max() else 0),
+    back_ranks,
   }
 }
 
@@ -59,7 +61,10 @@ pub fn Pricing.longest_within(self, most: Weight) -> Int {
 pub fn Pricing.settled(self, needs: [Need], take way: List<Pattern>) -> List<Pattern> {
   loop {
     next = Draft(needs, copy way).tidied_with(@press, run => @lengthened(run))
-    if next == way { return with_merged_plates(way, @backs, @press.positions) }
+    if next == way {
+      return with_merged_plates(way, @back_ranks, @press.positions)
+    }
+
     way = next
   }
 }

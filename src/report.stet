@@ -1,7 +1,7 @@
 // Writes a plan out for the creator and the printer.
 import unicode { Align, format_table }
 import ./choice { Candidate, layouts_on, sheets_on }
-import ./codes { Drawing, back_codes, card_code, tell_backs_apart }
+import ./codes { Drawing, back_codes_of, card_code, tell_backs_apart }
 import ./job { Price, Stock }
 import ./outcome { Outcome }
 import ./plan { Layout, Plan }
@@ -134,18 +134,23 @@ fn plate_instructions(layout: Layout, edit made: Set<Size>) -> Text {
   "\n  {verb} back plate {plate + 1}."
 }
 
-fn layout_section(plan: Plan, index: Size, backs: [Text], edit plates_made: Set<Size>) -> Text {
-  proved require tell_backs_apart(backs, plan.job.cards)
+fn layout_section(
+  plan: Plan,
+  index: Size,
+  back_codes: [Text],
+  edit plates_made: Set<Size>,
+) -> Text {
+  proved require tell_backs_apart(back_codes, plan.job.cards)
 
   layout = plan.layouts[index]
   stock = plan.job.stocks[layout.stock]
-  drawing = Drawing.of(plan, index, backs)
+  drawing = Drawing.of(plan, index, back_codes)
 
   var key: List<List<Text>> = [["Piles", "Card", "Back", "Deck"]]
   for card, piles in sorting.piles_by_card(plan.sides(index).0) {
     shown = plan.job.cards[card]
     deck = plan.job.decks[shown.deck]
-    key.push([piles, card_label(plan, card), "{backs[card]} {shown.back}", deck.name])
+    key.push([piles, card_label(plan, card), "{back_codes[card]} {shown.back}", deck.name])
   }
 
   """
@@ -194,7 +199,7 @@ fn deck_section(plan: Plan, deck: Size, cards: [Size], sources: [List<Text>]) ->
 
 pub fn write(outcome: Outcome) -> Text {
   plan = outcome.plan
-  backs = back_codes(plan.job.cards)
+  back_codes = back_codes_of(plan.job.cards)
   var parts: List<Text> = [summary(outcome)]
   for stock, candidates in outcome.candidates {
     if candidates.size > 1 { parts.push(comparison(outcome, stock)) }
@@ -207,7 +212,7 @@ pub fn write(outcome: Outcome) -> Text {
 
   var plates_made = Set<Size>()
   for index in 0..plan.layouts.size {
-    parts.push(layout_section(plan, index, backs, edit plates_made))
+    parts.push(layout_section(plan, index, back_codes, edit plates_made))
   }
 
   sources = sorting.sources(plan)

@@ -3,7 +3,8 @@ import ./budget { Budget, work_to_try_run }
 import ./pattern { Need, Pattern }
 import ./pricing { Pricing }
 
-// The plate holds each back `held` times, and has `free` positions that any back may take.
+// For each back's rank, `held` has how many times the plate holds it. Any back may take one of the
+// `free` positions.
 pub data Room { plate: Size, held: List<Int>, free: Int }
 
 pub fn Room.new(pricing: Pricing, plate: Size) -> Room {
@@ -16,11 +17,11 @@ pub fn Room.serve(edit self, pricing: Pricing, layout: Pattern) {
 
   // Each card borrows a position from its back, and takes a free one if there's none left.
   for card in layout.cards {
-    edit held = @held[pricing.backs[card]]
+    edit held = @held[pricing.back_ranks[card]]
     if held > 0 { held -= 1 } else { @free -= 1 }
   }
 
-  for card in layout.cards { @held[pricing.backs[card]] += 1 }
+  for card in layout.cards { @held[pricing.back_ranks[card]] += 1 }
 }
 
 // How many free positions it takes to have `count` of one back.
@@ -34,7 +35,7 @@ pub fn Room.one_layout(
   longest: Int,
   edit budget: Budget,
 ) -> Pattern? {
-  by_back = needs.sorted_by(need => pricing.backs[need.card])
+  by_back = needs.sorted_by(need => pricing.back_ranks[need.card])
   if longest < pricing.press.minimum_run or not @fits(pricing, by_back, longest) { return none }
 
   var low = pricing.press.minimum_run, high = longest
@@ -52,8 +53,8 @@ pub fn Room.one_layout(
 
 fn Room.fits(self, pricing: Pricing, by_back: [Need], run: Int) -> Bool {
   var taken = 0
-  for alike in by_back.chunks_by(need => pricing.backs[need.card]) {
-    taken += @extra(pricing.backs[alike[0].card], alike.sum(need => need.count.ceil_div(run)))
+  for alike in by_back.chunks_by(need => pricing.back_ranks[need.card]) {
+    taken += @extra(pricing.back_ranks[alike[0].card], alike.sum(need => need.count.ceil_div(run)))
   }
 
   taken <= @free

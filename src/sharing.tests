@@ -13,11 +13,11 @@ test "a plate holds each back as many times as any one of its layouts needs" {
 }
 
 test "backs whose marks coincide are still told apart" {
-  backs: List<Size> = [0, 256, 512]
-  expect backs.all(back => Marked([back]).marks == Marked([0]).marks)
+  back_ranks: List<Size> = [0, 256, 512]
+  expect back_ranks.all(back => Marked([back]).marks == Marked([0]).marks)
   layouts: List<List<Size>> = [[0, 0], [1, 1], [2]]
   way = with_own_plates(layouts.map(cards => Pattern { run: 1, cards }))
-  expect with_merged_plates(way, backs, 3).map(one => one.plate) == [0, 1, 1]
+  expect with_merged_plates(way, back_ranks, 3).map(one => one.plate) == [0, 1, 1]
 }
 
 test "cards take the first positions that have their backs" {

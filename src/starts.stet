@@ -40,8 +40,10 @@ fn layout_for(pricing: Pricing, shares: [Need], plate: Size) -> Pattern {
 // Splits the backs into groups at random, and gives each group a plate. Each share gets a position.
 pub fn by_backs(pricing: Pricing, shares: [Need], edit rng: Rng) -> List<Pattern> {
   positions = pricing.press.positions
-  queues =
-    shares.sorted_by(share => -share.count).group_by(share => pricing.backs[share.card]).values()
+  queues = shares
+    .sorted_by(share => -share.count)
+    .group_by(share => pricing.back_ranks[share.card])
+    .values()
   group_count = 1 << rng.below(5)
   (goes_by_quantity, pools_remnants) = (rng.chance(0.5), rng.chance(0.5))
 
