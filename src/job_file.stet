@@ -43,13 +43,16 @@ fn Form.required(self, key: Str) -> Setting {
 }
 
 fn must_be(setting: Setting, expected: Str) -> Mistake {
-  Mistake { line: setting.line, message: "{setting.key} must be {expected}, not '{setting.value}'" }
+  Mistake {
+    line: setting.line,
+    message: "{setting.key} must be {expected}, not '{setting.value()}'",
+  }
 }
 
 fn whole_number(setting: Setting, low: Int, high: Int) -> Int {
   claim if succeeds { low <= result <= high }
 
-  if setting.value.to_int() is some(number) and low <= number <= high { return number }
+  if setting.value().to_int() is some(number) and low <= number <= high { return number }
   fail must_be(setting, "a whole number from {low} to {high}")
 }
 
@@ -58,17 +61,20 @@ fn positive_count(setting: Setting) -> PositiveCount { whole_number(setting, 1, 
 fn extent(setting: Setting) -> Extent { whole_number(setting, 1, max_extent) }
 
 fn copies(item: Item) -> PositiveCount {
-  positive_count(Setting { line: item.line, key: "the count", value: item.count })
+  positive_count(Setting { line: item.line, key: "the count", typed: item.count })
 }
 
 fn price(setting: Setting) -> Price {
-  if Money.read(setting.value) is some(amount) and Price.of(amount) is some(valid) { return valid }
+  if Money.read(setting.value()) is some(amount) and Price.of(amount) is some(valid) {
+    return valid
+  }
+
   fail must_be(setting, "a price such as 0.425, with up to 4 places, from 0 to 1000000000")
 }
 
 // The sign is required, because 0.05 could mean either 5% or 0.05%.
 fn percent(setting: Setting) -> Percent {
-  if setting.value.strip_suffix("%") is some(number)
+  if setting.value().strip_suffix("%") is some(number)
       and Hundredths.read(number.trim()) is some(amount)
       and Percent.of(amount) is some(valid) {
     return valid
@@ -78,12 +84,12 @@ fn percent(setting: Setting) -> Percent {
 }
 
 fn turn(setting: Setting) -> Turn {
-  Turn.all.first_where(way => way.word == setting.value.lower_ascii())
+  Turn.all.first_where(way => way.word == setting.value().lower_ascii())
     else fail must_be(setting, "left-right or top-bottom")
 }
 
 fn is_yes(setting: Setting) -> Bool {
-  match setting.value.lower_ascii() {
+  match setting.value().lower_ascii() {
     "yes" => true
     "no" => false
     else => fail must_be(setting, "yes or no")
@@ -113,7 +119,7 @@ fn read_breaks(settings: Settings, sheet_price: Price) -> Breaks {
     written = break_length(setting) else continue
     line = setting.line
     length = whole_number(
-      Setting { line, key: "a break's length", value: unicode.trim(written) },
+      Setting { line, key: "a break's length", typed: unicode.trim(written) },
       2,
       max_count,
     )
@@ -175,7 +181,7 @@ fn read_stock(section: Section) -> Stock {
     "run step",
     "fill blanks",
   ])
-  (paper, finish) = (form.required("paper").value, form.required("finish").value)
+  (paper, finish) = (form.required("paper").value(), form.required("finish").value())
   grid = Grid { columns: extent(form.required("columns")), rows: extent(form.required("rows")) }
   way_to_turn = turn(form.required("turn"))
   (plate_price, back_plate_price) = read_plate_prices(form)
@@ -209,12 +215,12 @@ fn listed_items(section: Section) -> [Item] {
 }
 
 spec fn names_no_unknown_stock(settings: Settings, stocks: Names) -> Bool {
-  if settings.get("stock") is some(stock) { stocks.indexes.has(unicode.name_key(stock.value)) }
+  if settings.get("stock") is some(stock) { stocks.indexes.has(unicode.name_key(stock.value())) }
 }
 
 fn check_back(form: Form, edit spellings: Spellings) {
   back = form.optional("back") else return
-  slips.check_name(back.line, back.value)
+  slips.check_name(back.line, back.value())
   spellings.add(back)
 }
 
@@ -233,7 +239,7 @@ fn read_deck(
   deck_form = Form.of(section, ["stock", "back", "spares"])
 
   // The deck's settings have to be right even if every card overrides them.
-  if deck_form.optional("stock") is some(stock) { _ = stocks.find(stock.line, stock.value) }
+  if deck_form.optional("stock") is some(stock) { _ = stocks.find(stock.line, stock.value()) }
   check_back(deck_form, edit spellings)
 
   var cards = List<Card>(), names = Names { kind: "card" }
@@ -246,10 +252,10 @@ fn read_deck(
     stock = form.optional("stock") else deck_form.required("stock")
     cards.push(Card {
       name: item.name,
-      back: back.value,
+      back: back.value(),
       deck,
       copies: copies(item),
-      stock: stocks.find(stock.line, stock.value),
+      stock: stocks.find(stock.line, stock.value()),
     })
   }
 

@@ -7,10 +7,11 @@ Mistake is Shown {
   fn text(self) -> Text { "line {@line}: {@message}" }
 }
 
-// A tab in a value is read as a space. If there are any, `with_tabs` has the value as it was typed.
-pub data Setting { line: Int, key: Text, value: Text, with_tabs: Text? = none }
+// `typed` is the value just as it was written, without the spaces around it.
+pub data Setting { line: Int, key: Text, typed: Text }
 
-pub fn Setting.as_typed(self) -> Str { @with_tabs else @value }
+// A tab in a value is read as a space.
+pub fn Setting.value(self) -> Text { spaced(@typed) }
 
 // Each setting is under its own key.
 pub type Settings = Map<Text, Setting>
@@ -64,8 +65,7 @@ fn add_setting(edit settings: Settings, line: Int, text: Str) {
   }
 
   if settings.has(key) { fail Mistake { line, message: "'{key}' is set twice" } }
-  with_tabs: Text? = if value.has('\t') { value } else { none }
-  settings[key] = Setting { line, key, value: spaced(value), with_tabs }
+  settings[key] = Setting { line, key, typed: value }
 }
 
 pub fn is_times_sign(word: Str) -> Bool { word is "x" | "X" | "×" }

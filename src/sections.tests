@@ -16,17 +16,17 @@ test "headings, settings and items are read with their line numbers" {
     1\t×\tDragon | back = Lair | stock = Foil
     """
   dragon_settings = by_key([
-    Setting { line: 7, key: "back", value: "Lair" },
-    Setting { line: 7, key: "stock", value: "Foil" },
+    Setting { line: 7, key: "back", typed: "Lair" },
+    Setting { line: 7, key: "stock", typed: "Foil" },
   ])
   expect parse(file) == Outline {
-    top: by_key([Setting { line: 1, key: "spoilage", value: "3%" }]),
+    top: by_key([Setting { line: 1, key: "spoilage", typed: "3%" }]),
     sections: [
       Section {
         line: 4,
         kind: "deck",
         name: "Base game",
-        settings: by_key([Setting { line: 5, key: "back", value: "Ember" }]),
+        settings: by_key([Setting { line: 5, key: "back", typed: "Ember" }]),
         items: [
           Item { line: 6, count: "4", name: "Goblin #2", settings: Map() },
           Item { line: 7, count: "1", name: "Dragon", settings: dragon_settings },
@@ -34,6 +34,11 @@ test "headings, settings and items are read with their line numbers" {
       },
     ],
   }
+}
+
+test "a tab in a value is kept as it was typed, and read as a space" {
+  paper = parse("paper =\t310\tgsm\t").top["paper"]
+  expect paper.typed == "310\tgsm" and paper.value() == "310 gsm"
 }
 
 test "a file from Windows reads the same" {

@@ -20,13 +20,14 @@ pub fn Spellings.new() -> Spellings { Spellings { firsts: Map() } }
 
 // The backs have to be added in the order of the file.
 pub fn Spellings.add(edit self, back: Setting) {
-  first = @firsts.get_or_insert(look_of(back.value), back)
-  if first.as_typed() == back.as_typed() { return }
+  first = @firsts.get_or_insert(look_of(back.value()), back)
+  if first.typed == back.typed { return }
 
   fail Mistake {
     line: back.line,
-    message: "the back '{back.value}' looks like '{first.value}' on line {first.line}, but differs "
-      + "in case, spaces, invisible characters or how an accent was typed. If they're one back, "
-      + "copy its name from one line to the other. If they're two, give one a different name",
+    message: "the back '{back.value()}' looks like '{first.value()}' on line {first.line}, "
+      + "but differs in case, spaces, invisible characters or how an accent was typed. "
+      + "If they're one back, copy its name from one line to the other. "
+      + "If they're two, give one a different name",
   }
 }
