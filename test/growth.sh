@@ -1,17 +1,19 @@
 #!/bin/sh
 # Checks that the time grows in step with the job, whatever it is that the job has more of.
 set -eu
+. "$(dirname "$0")/helpers.sh"
 
 # Takes the numbers of stocks, decks, cards in each deck, pledges, unknown settings and price
-# breaks. A job with breaks has separate plate prices too.
+# breaks. Each stock is a copy of the opening one. A job with breaks has separate plate prices too.
 job() {
-  awk -v stocks="$1" -v decks="$2" -v cards="$3" -v pledges="$4" -v settings="$5" \
-    -v breaks="${6:-0}" 'BEGIN {
-    print "spoilage = 0%"
+  open_job 0% 2 1 'sheet price = 1' | awk -v stocks="$1" -v decks="$2" -v cards="$3" \
+    -v pledges="$4" -v settings="$5" -v breaks="${6:-0}" '
+  /^spoilage/ { print; next }
+  /=/ { terms = terms "\n" $0 }
+  END {
     for (setting = 0; setting < settings; setting++) print "key" setting " = 1"
     for (stock = 0; stock < stocks; stock++) {
-      print "[stock S" stock "]\npaper = p\nfinish = f\nturn = left-right"
-      print "columns = 2\nrows = 1\nsheet price = 1"
+      print "[stock S" stock "]" terms
       print (breaks ? "front plate price = 60\nback plate price = 40" : "plate price = 100")
       for (run = breaks + 1; run > 1; run--) print "sheet price from " run " = 0.9"
     }
@@ -25,26 +27,14 @@ job() {
   }'
 }
 
-# Prints the processor seconds that the job on standard input takes, which a busy machine hardly
-# changes. It takes the exit code to expect.
-seconds() (
-  code=0
-  "$PROGRAM" --effort 1 > plan 2> err || code=$?
-  [ "$code" = "$1" ] || { echo "exited with $code, not $1" >&2; exit 1; }
-  times > used
-  awk -F '[ms ]+' 'NR == 2 { print 60 * ($1 + $3) + $2 + $4 }' used
-)
-
 # Each N is 10,000, and then 16 times that. The time may grow three times as much as the job, with
 # two seconds to spare, where work for every pair of things would grow 256 times.
 failed=0
 while read -r code counts; do
-  small=$(job $(echo "$counts" | sed s/N/10000/g) | seconds "$code")
-  large=$(job $(echo "$counts" | sed s/N/160000/g) | seconds "$code")
-  if awk "BEGIN { exit !($large > 48 * $small + 2) }"; then
-    echo "job $counts: the time grew from $small s to $large s" >&2
+  small=$(job $(echo "$counts" | sed s/N/10000/g) | seconds "$code" --effort 1)
+  large=$(job $(echo "$counts" | sed s/N/160000/g) | seconds "$code" --effort 1)
+  expect "$large <= 48 * $small + 2" "job $counts: the time grew from $small s to $large s" ||
     failed=1
-  fi
 done <<JOBS
 0  1 1 N 1 0
 0  1 N 1 1 0

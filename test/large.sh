@@ -1,12 +1,12 @@
 #!/bin/sh
 # Runs the example, and jobs that are far larger than any real one, through the built program.
 set -eu
+. "$(dirname "$0")/helpers.sh"
 
 # Takes decks, cards per deck, columns and rows, plate price, sheet price and the most backers.
 job() {
-  awk -v decks="$1" -v size="$2" -v extent="$3" -v plates="$4" -v sheet="$5" -v backers="$6" 'BEGIN {
-    print "spoilage = 3%\n[stock S]\npaper = p\nfinish = f\nturn = left-right"
-    print "columns = " extent "\nrows = " extent "\nplate price = " plates "\nsheet price = " sheet
+  open_job 3% "$3" "$3" "plate price = $4" "sheet price = $5"
+  awk -v decks="$1" -v size="$2" -v backers="$6" 'BEGIN {
     for (deck = 1; deck <= decks; deck++) {
       print "[deck D" deck "]\nstock = S\nback = B" deck % 3
       for (card = 1; card <= size; card++) print 1 + (card * card + deck) % 4 " x C" card
@@ -97,15 +97,7 @@ grep -qE '^  Total +1 +129,000,000 +129,000,000 +0 ' plan
 # A card that's needed a billion times beside one that's needed once, on the most extreme terms.
 for terms in 'run step = 1' 'run step = 999999999' 'minimum run = 1000000000'; do
   "$PROGRAM" --effort 1 > plan <<JOB
-spoilage = 100%
-[stock S]
-paper = p
-finish = f
-turn = top-bottom
-columns = 50
-rows = 50
-plate price = 0
-sheet price = 1000000000
+$(open_job 100% 50 50 'plate price = 0' 'sheet price = 1000000000' | sed s/left-right/top-bottom/)
 $terms
 [deck D]
 stock = S

@@ -1,13 +1,12 @@
 #!/bin/sh
-# Holds the cost of games that are planned from a real quote, at the default effort.
+# Holds the cost of games with price breaks or separate plates, at the default effort.
 set -eu
-
-cost() { tr -d , < plan | awk '$1 == "Total" { print $6; exit }'; }
+. "$(dirname "$0")/helpers.sh"
 
 # Takes a name for the job on standard input, and the most that it may cost.
 expect_cost() {
   timeout 120 "$PROGRAM" > plan
-  awk "BEGIN { exit !($(cost) <= $2) }" || { echo "$1 costs $(cost), not $2" >&2; exit 1; }
+  expect "$(total_cost) <= $2" "$1 costs $(total_cost), not $2"
 }
 
 example="$(dirname "$0")/../examples/emberfall.txt"
@@ -20,8 +19,7 @@ awk '$0 == "plate price = 160" { $0 = "front plate price = 90\nback plate price 
   breaks.txt | expect_cost "Emberfall with both savings" 2729.35
 
 small_sheets() {
-  printf 'spoilage = 0%%\n[stock S]\npaper = p\nfinish = f\ncolumns = 3\nrows = 3\n'
-  printf 'turn = left-right\nfront plate price = 90\nback plate price = 70\nsheet price = 0.38\n'
+  open_job 0% 3 3 'front plate price = 90' 'back plate price = 70' 'sheet price = 0.38'
 }
 
 # Takes a name, how many to make, and the size of each deck. Each deck has its own back.
@@ -47,11 +45,11 @@ expect_cost "A game whose boxes fill their sheets" 2150 < boxes.txt
 
 # Takes the columns, the rows, and how often a card has a back of its own. There are 300 cards.
 game() {
+  open_job 3% "$1" "$2" 'minimum run = 250' 'run step = 25' \
+    'front plate price = 80' 'back plate price = 70'
   awk -v columns="$1" -v rows="$2" -v every="$3" 'BEGIN {
     sheet = columns * rows / 50
-    print "spoilage = 3%\n[stock S]\npaper = p\nfinish = f\nturn = left-right"
-    print "columns = " columns "\nrows = " rows "\nminimum run = 250\nrun step = 25"
-    print "front plate price = 80\nback plate price = 70\nsheet price = " sheet
+    print "sheet price = " sheet
     print "sheet price from 1000 = " 0.85 * sheet "\nsheet price from 2500 = " 0.7 * sheet
     split("120,80,70,30", size, ",")
     split("1600,850,480,1320", wanted, ",")

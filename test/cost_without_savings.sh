@@ -1,22 +1,13 @@
 #!/bin/sh
-# Holds the cost of games of ordinary size, at the default effort. Each has four decks.
+# Holds the cost of games of ordinary size with one plate price and no breaks, at the default
+# effort. Each has four decks.
 set -eu
+. "$(dirname "$0")/helpers.sh"
 
 # Writes the job, and in `copies` how many are wanted of each copy of each card.
 write_job() {
-  cat <<JOB
-spoilage = 0%
-[stock S]
-paper = p
-finish = f
-turn = left-right
-columns = $columns
-rows = $rows
-plate price = $plates
-sheet price = $sheet
-minimum run = $minimum
-run step = $step
-JOB
+  open_job 0% "$columns" "$rows" "plate price = $plates" "sheet price = $sheet" \
+    "minimum run = $minimum" "run step = $step"
   awk -v cards="$cards" -v backers="$backers" -v most="$most_copies" 'BEGIN {
     split(cards, size, ",")
     split(backers, wanted, ",")
@@ -45,9 +36,8 @@ plain_cost() {
 
 # Takes a percentage, a cost, and what that's the cost of.
 expect_within() {
-  if awk "BEGIN { exit !(100 * $cost <= $1 * $2) }"; then return; fi
-  echo "$cards cards on $columns x $rows cost $cost, and $3 costs $2" >&2
-  failed=1
+  expect "100 * $cost <= $1 * $2" "$cards cards on $columns x $rows cost $cost, and $3 costs $2" ||
+    failed=1
 }
 
 # The plain plan is often far dearer, so `known` has what the search has found before. Sound changes
@@ -56,7 +46,7 @@ failed=0
 while read -r cards backers most_copies columns rows plates sheet minimum step known; do
   write_job > job.txt
   "$PROGRAM" job.txt > plan
-  cost=$(tr -d , < plan | awk '$1 == "Total" { print $6 }')
+  cost=$(total_cost)
   expect_within 100 "$(plain_cost)" "the plain plan"
   expect_within 103 "$known" "the best known plan"
 done <<GAMES
