@@ -1,6 +1,6 @@
 // Follows the printed plan as a printer and a packer would, and checks what comes out against the
 // job. It uses nothing of the program's but its output.
-import ./games { Game, Wanted }
+import ./games { Game, Terms, Wanted }
 
 // Reads the number in a word such as "#12" or "1,200".
 fn number(word: Str) -> Int {
@@ -63,7 +63,6 @@ data Drawn { stock: Int, run: Int, plate: Int?, front: List<Int>, backs: List<In
 
 type Audit {
   game: Game,
-  fills: [Bool; 2],  // whether each stock fills its blanks
   cards: List<Wanted>,
   tallies: List<Tally>,
   piles: Map<Text, Pile> = Map(),  // those that are cut and not yet gathered
@@ -99,7 +98,7 @@ fn Audit.mount_plate(edit self, stock: Int, instruction: Str, front: [Int], back
 fn Audit.check_plates(self) {
   codes = @backs.map((code, _) => number(code))
   for at, plate in @plates {
-    is_filled = @fills[plate.stock]
+    is_filled = @game.stocks[plate.stock].is_filled()
     expect is_filled or is_in_order(if plate.fronts is [only] { only } else { plate.backs })
     for back in codes {
       uses = plate.fronts.map(front => plate.before(front, back))
@@ -185,10 +184,10 @@ fn Audit.print_layout(edit self, paragraphs: [Str]) {
   if notes.get(3) is some(instruction) {
     @mount_plate(stock, instruction, front_codes, back_codes)
   } else {
-    expect @fills[stock] or is_in_order(front_codes)
+    expect terms.is_filled() or is_in_order(front_codes)
   }
 
-  if @fills[stock] { expect not front_codes.has(0) }
+  if terms.is_filled() { expect not front_codes.has(0) }
   plate = notes.get(3).map(instruction => number(instruction))
   @layouts.push(Drawn { stock, run, plate, front: front_codes, backs: back_codes })
 
@@ -220,7 +219,7 @@ fn Audit.gather(edit self, deck: Int, line: [Text]) {
   expect line[2..6].map(word => number(word)) == [card.copies, card.needed, sizes.sum(), surplus]
 
   // A pile that could all be set aside should have been left blank.
-  expect @fills[card.stock] or sizes.all(size => size > surplus)
+  expect @game.stocks[card.stock].is_filled() or sizes.all(size => size > surplus)
 
   @gathered.push(index)
   @tallies[card.stock].needed += card.needed
@@ -329,8 +328,8 @@ fn Audit.check_summary(self, paragraph: Str) {
   check_summary_row(total, "Total", @tallies)
 }
 
-fn follow(game: Game, fills: [Bool; 2], output: Str) -> Audit {
-  var state = Audit { game, fills, cards: game.cards(), tallies: game.stocks.map(_ => Tally {}) }
+fn follow(game: Game, output: Str) -> Audit {
+  var state = Audit { game, cards: game.cards(), tallies: game.stocks.map(_ => Tally {}) }
   paragraphs = output.split_text("\n\n").list()
   for at, paragraph in paragraphs {
     if paragraph.starts_with("LAYOUT") { state.print_layout(paragraphs[at..at + 4]) }
@@ -354,10 +353,10 @@ fn follow(game: Game, fills: [Bool; 2], output: Str) -> Audit {
   state
 }
 
-pub fn audit(game: Game, output: Str) { _ = follow(game, [false, false], output) }
+pub fn audit(game: Game, output: Str) { _ = follow(game, output) }
 
-// Fills the blanks in the slow and obvious way, by trying every card in each.
-fn Audit.filled_layouts(self, fills: [Bool; 2]) -> List<Drawn> {
+// Fills the blanks as these stocks ask, in the slow and obvious way, by trying every card in each.
+fn Audit.filled_layouts(self, stocks: [Terms]) -> List<Drawn> {
   var layouts = copy @layouts, back_codes = Map<Text, Int>()
   for code, back in @backs { back_codes[back] = number(code) }
 
@@ -367,7 +366,7 @@ fn Audit.filled_layouts(self, fills: [Bool; 2]) -> List<Drawn> {
 
   for index, layout in @layouts {
     for at, code in layout.front {
-      if code != 0 or not fills[layout.stock] { continue }
+      if code != 0 or not stocks[layout.stock].is_filled() { continue }
       behind = layouts[index].backs[at]
       could_go = List.filled_by(@cards.size, card => card).filter(card => {
         @cards[card].stock == layout.stock
@@ -393,11 +392,10 @@ fn comparisons_and_bills(output: Str) -> List<Str> {
   output.split_text("\n\n").filter(one => one.starts_with("BEST FOUND") or one.starts_with("BILL"))
 }
 
-// `before` is the plan with its blanks, and `after` is the plan once the stocks in `fills` ask to
-// have them filled.
-pub fn audit_filling(game: Game, fills: [Bool; 2], before: Str, after: Str) {
-  expect follow(game, fills, after).layouts
-    == follow(game, [false, false], before).filled_layouts(fills)
+// `after` is the game's plan, and `before` is the one that it gets with no word on filling.
+pub fn audit_filling(game: Game, before: Str, after: Str) {
+  expect follow(game, after).layouts
+    == follow(game.without_filling(), before).filled_layouts(game.stocks)
   expect comparisons_and_bills(after) == comparisons_and_bills(before)
-  if not fills.has(true) { expect after == before }
+  if not game.stocks.any(terms => terms.is_filled()) { expect after == before }
 }

@@ -29,7 +29,10 @@ pub data Terms {
   step: Run?,
   discounts: List<Discount> = [],
   back_share: Percent? = none,  // how much of the plate price is for a separate back plate
+  fill_blanks: Bool? = none,    // what the file says, if it has that setting
 }
+
+pub fn Terms.is_filled(self) -> Bool { @fill_blanks else false }
 
 pub fn Terms.back_price(self) -> Int { @plate_price * (@back_share else 0) / 100 }
 pub fn Terms.layout_price(self) -> Int { @plate_price - @back_price() }
@@ -90,8 +93,8 @@ fn one_to_four(number: Int) -> Few { 1 + (number - 1) % 4 }
 
 fn Terms.scaled_down(self) -> Terms {
   Terms {
+    ..self,
     sheet: Sheet { columns: one_to_four(@sheet.columns), rows: one_to_four(@sheet.rows) },
-    tumbles: @tumbles,
     plate_price: @plate_price % 101 * 1_0000,
     back_share: @back_share.map(share => share % 5 * 25),
     sheet_price: @sheet_price % 5 * 1_0000,
@@ -122,6 +125,20 @@ pub fn Game.without_savings(self) -> Game {
     terms.back_share = none
   }
 
+  game
+}
+
+// The same game, with each stock saying whether to fill its blanks.
+pub fn Game.with_filling(self, answers: [Bool; 2]) -> Game {
+  var game = copy self
+  for stock, edit terms in game.stocks { terms.fill_blanks = answers[stock] }
+  game
+}
+
+// The same game, with no word on filling.
+pub fn Game.without_filling(self) -> Game {
+  var game = copy self
+  for edit terms in game.stocks { terms.fill_blanks = none }
   game
 }
 
@@ -210,6 +227,10 @@ fn Terms.section(self, index: Int) -> Text {
 
   if @minimum is some(run) { section.add("minimum run = {run}\n") }
   if @step is some(run) { section.add("run step = {run}\n") }
+  if @fill_blanks is some(fills) {
+    section.add("fill blanks = {if fills { "yes" } else { "no" }}\n")
+  }
+
   section
 }
 

@@ -192,13 +192,17 @@ test "a reader that goes away ends the tool with 141" with scenarios {
   })
 }
 
-fn printed_plan(file: Str) -> Text {
-  run = run_command("--effort 1", input: file)
+fn printed_plan(game: Game) -> Text {
+  run = run_command("--effort 1", input: game.file())
   expect run.exit_code == 0 and run.stderr == ""
   run.stdout
 }
 
-fn plan_and_audit(game: Game) { with_tool(() => audit(game, printed_plan(game.file()))) }
+// A plan that keeps its blanks has more rules to check, so filling is left to `fill_and_audit`.
+fn plan_and_audit(drawn: Game) {
+  game = drawn.without_filling()
+  with_tool(() => audit(game, printed_plan(game)))
+}
 
 test "following the printed plan gives every backer the right cards" (game: Game) with scenarios {
   set_time_limit(120s)
@@ -222,14 +226,8 @@ test "following a plan from a real quote works for many small games" (game: Game
   plan_and_audit(game.scaled_down())
 }
 
-fn fill_and_audit(game: Game, fills: [Bool; 2]) {
-  var file = game.file()
-  for stock, is_filled in fills {
-    heading = "[stock s{stock}]"
-    file = file.replace(heading, "{heading}\nfill blanks = {if is_filled { "yes" } else { "no" }}")
-  }
-
-  with_tool(() => audit_filling(game, fills, printed_plan(game.file()), printed_plan(file)))
+fn fill_and_audit(game: Game) {
+  with_tool(() => audit_filling(game, printed_plan(game.without_filling()), printed_plan(game)))
 }
 
 test "filling gives each blank the right card, and changes nothing else" (
@@ -237,12 +235,12 @@ test "filling gives each blank the right card, and changes nothing else" (
   fills: [Bool; 2],
 ) with scenarios {
   set_time_limit(120s)
-  fill_and_audit(each(game, game.scaled_down()), fills)
+  fill_and_audit(each(game, game.scaled_down()).with_filling(fills))
 }
 
 test "filling keeps to the back plates that layouts share" (seed: u64) with scenarios {
   set_time_limit(120s)
-  fill_and_audit(Game.of_shared_plates(seed), [true, true])
+  fill_and_audit(Game.of_shared_plates(seed).with_filling([true, true]))
 }
 
 // Each of these games takes a few seconds to plan.
