@@ -65,8 +65,8 @@ type Audit {
   game: Game,
   cards: List<Wanted>,
   tallies: List<Tally>,
-  piles: Map<Text, Pile> = Map(),  // those that are cut and not yet gathered
-  backs: Map<Text, Text> = Map(),  // the back that each code has stood for
+  piles: Map<Text, Pile> = Map(),       // those that are cut and not yet gathered
+  back_names: Map<Text, Text> = Map(),  // the back that each code has stood for
   plates: List<Plate> = [],
   layouts: List<Drawn> = [],
   gathered: List<Int> = [],
@@ -75,28 +75,28 @@ type Audit {
 
 // Whether a code and a back have gone with each other, and with no other, on every layout so far.
 fn Audit.pair_up(edit self, code: Str, back: Str) -> Bool {
-  _ = @backs.get_or_insert(code, back)
-  @backs.all((other_code, other_back) => (other_code == code) == (other_back == back))
+  _ = @back_names.get_or_insert(code, back)
+  @back_names.all((other_code, other_back) => (other_code == code) == (other_back == back))
 }
 
 // `instruction` is like "Reuse back plate 1."
-fn Audit.mount_plate(edit self, stock: Int, instruction: Str, front: [Int], backs: [Int]) {
-  wanted = number(instruction)
+fn Audit.mount_plate(edit self, layout: Drawn, instruction: Str) {
+  (stock, wanted) = (layout.stock, number(instruction))
   is_new = wanted == @plates.size + 1
   expect instruction == "  {if is_new { "Make" } else { "Reuse" }} back plate {wanted}."
   if is_new {
-    @plates.push(Plate { stock, backs })
+    @plates.push(Plate { stock, backs: layout.backs })
     @tallies[stock].back_plates += 1
     @tallies[stock].cost += @game.stocks[stock].back_price()
   }
 
   edit plate = @plates[wanted - 1]
-  expect plate.stock == stock and plate.backs == backs
-  plate.fronts.push(front)
+  expect plate.stock == stock and plate.backs == layout.backs
+  plate.fronts.push(layout.front)
 }
 
 fn Audit.check_plates(self) {
-  codes = @backs.map((code, _) => number(code))
+  codes = @back_names.map((code, _) => number(code))
   for at, plate in @plates {
     is_filled = @game.stocks[plate.stock].is_filled()
     expect is_filled or is_in_order(if plate.fronts is [only] { only } else { plate.backs })
@@ -113,44 +113,45 @@ fn Audit.check_plates(self) {
   }
 }
 
-// Prints and cuts one layout, from its four paragraphs.
-fn Audit.print_layout(edit self, paragraphs: [Str]) {
-  heading = words_of(paragraphs[0])[0]
-  (layout, run, stock) = (number(heading[1]), number(heading[3]), number(heading[6]))
-  terms = @game.stocks[stock]
-  (columns, rows) = (terms.sheet.columns, terms.sheet.rows)
-  expect layout == 1 + @tallies.sum(tally => tally.layouts)
+// The printer takes the run, and no longer one would cost less.
+fn check_run(terms: Terms, run: Int) {
   expect run >= (terms.minimum else 1) and run % (terms.step else 1) == 0
-  printing = run * terms.price_at(run)
   for (length, _) in terms.breaks() {
     longer = max(length, run).round_up(terms.step else 1)
-    expect longer * terms.price_at(longer) >= printing
+    expect longer * terms.price_at(longer) >= run * terms.price_at(run)
   }
+}
 
-  expect paragraphs[0].contains("Paper: paper{stock}. Finish: finish{stock}.")
-  expect paragraphs[0].contains(if terms.tumbles { "top to bottom" } else { "left to right" })
-  expect paragraphs[0].contains("upside down") == terms.tumbles
-  expect paragraphs[0].contains("upright") != terms.tumbles
+// Checks what a layout's first paragraph tells the printer.
+fn check_notes(stock: Int, terms: Terms, notes: Str) {
+  expect notes.contains("Paper: paper{stock}. Finish: finish{stock}.")
+  expect notes.contains(if terms.tumbles { "top to bottom" } else { "left to right" })
+  expect notes.contains("upside down") == terms.tumbles
+  expect notes.contains("upright") != terms.tumbles
+  expect notes.lines().size == if terms.back_share is none { 3 } else { 4 }
+}
 
-  (front, back) = (words_of(paragraphs[1]), words_of(paragraphs[2]))
-  expect (front + back).all(row => row.size == columns + 1)
-  expect front.size == rows + 1 and back.size == rows + 1
-  expect front[0][0] == "Front" and back[0][0] == "Back"
+// One position of a sheet, such as "B3", and the code that's printed on each side of it.
+data Piece { place: Text, front: Text, back: Text }
 
-  // The key begins "Cut the stack with its fronts up, into piles of 83,", and its lines end like
-  // "#1 c0 b1 Lair d0".
-  key = words_of(paragraphs[3])
-  pile_size = number(key[0][10])
-  expect pile_size == run and paragraphs[3].contains("fronts up")
-  var labels = Map<Text, List<Text>>()
-  for line in key[2..] {
-    for place in piles_in(line[..line.size - 5]) {
-      expect not labels.has(place)
-      labels[place] = copy line.last_items(5)
-    }
-  }
+fn code_number(code: Str) -> Int {
+  if code == "-" { 0 } else { number(code) }
+}
 
-  var front_codes = List<Int>(), back_codes = List<Int>()
+// The first row and the first column are headings.
+fn read_grid(terms: Terms, title: Str, paragraph: Str) -> List<List<Text>> {
+  grid = words_of(paragraph)
+  expect grid[0][0] == title and grid.size == terms.sheet.rows + 1
+  expect grid.all(row => row.size == terms.sheet.columns + 1)
+  grid
+}
+
+// Turns the sheet as its printer would, and lists its pieces in the reading order of the front.
+fn read_sheet(terms: Terms, front_paragraph: Str, back_paragraph: Str) -> List<Piece> {
+  front = read_grid(terms, "Front", front_paragraph)
+  back = read_grid(terms, "Back", back_paragraph)
+  (columns, rows) = (terms.sheet.columns, terms.sheet.rows)
+  var pieces = List<Piece>()
   for row in 1..=rows {
     for column in 1..=columns {
       behind = if terms.tumbles {
@@ -159,44 +160,96 @@ fn Audit.print_layout(edit self, paragraphs: [Str]) {
         back[row][columns + 1 - column]
       }
 
-      is_blank = front[row][column] == "-"
-      front_codes.push(if is_blank { 0 } else { number(front[row][column]) })
-      back_codes.push(if behind == "-" { 0 } else { number(behind) })
-
-      // A back may be behind a blank only if another layout needs it, which check_plates sees to.
-      if terms.back_share is none or not is_blank { expect is_blank == (behind == "-") }
-      if is_blank { continue }
-
       place = front[row][0] + front[0][column]
-      label = labels.swap_remove(place) else panic("a pile has no label")
-      index = number(front[row][column]) - 1
-      card = @cards[index]
-      expect label == [front[row][column], card.name, behind, card.back, "d{card.deck}"]
-      expect card.stock == stock
-      expect @pair_up(behind, card.back)
-      @piles["{layout} {place}"] = Pile { card: index, size: pile_size }
+      pieces.push(Piece { place, front: front[row][column], back: behind })
     }
   }
 
-  expect labels.is_empty()
-  notes = paragraphs[0].lines()
-  expect notes.size == if terms.back_share is none { 3 } else { 4 }
-  if notes.get(3) is some(instruction) {
-    @mount_plate(stock, instruction, front_codes, back_codes)
-  } else {
-    expect terms.is_filled() or is_in_order(front_codes)
+  pieces
+}
+
+// Returns the label for each place. The key begins "Cut the stack with its fronts up, into piles of
+// 83,", and its lines end with a label like "#1 c0 b1 Lair d0".
+fn read_key(run: Int, paragraph: Str) -> Map<Text, List<Text>> {
+  key = words_of(paragraph)
+  expect number(key[0][10]) == run and paragraph.contains("fronts up")
+  var labels = Map<Text, List<Text>>()
+  for line in key[2..] {
+    for place in piles_in(line[..line.size - 5]) {
+      expect not labels.has(place)
+      labels[place] = copy line.last_items(5)
+    }
   }
 
-  if terms.is_filled() { expect not front_codes.has(0) }
-  plate = notes.get(3).map(instruction => number(instruction))
-  @layouts.push(Drawn { stock, run, plate, front: front_codes, backs: back_codes })
+  labels
+}
 
-  edit tally = @tallies[stock]
-  tally.layouts += 1
-  tally.sheets += run
-  tally.runs[layout] = run
-  tally.printing += printing
-  tally.cost += terms.layout_price() + printing
+fn check_blanks(terms: Terms, pieces: [Piece]) {
+  for piece in pieces {
+    is_blank = piece.front == "-"
+    if terms.is_filled() { expect not is_blank }
+
+    // A back may be behind a blank only if another layout needs it, which check_plates sees to.
+    if terms.back_share is none or not is_blank { expect is_blank == (piece.back == "-") }
+  }
+}
+
+// Cuts the latest layout into piles. Each has to have its card's label, with no label left over.
+fn Audit.cut(edit self, layout: Drawn, pieces: [Piece], take labels: Map<Text, List<Text>>) {
+  for piece in pieces {
+    if piece.front == "-" { continue }
+
+    label = labels.swap_remove(piece.place) else panic("a pile has no label")
+    index = number(piece.front) - 1
+    card = @cards[index]
+    expect label == [piece.front, card.name, piece.back, card.back, "d{card.deck}"]
+    expect card.stock == layout.stock
+    expect @pair_up(piece.back, card.back)
+    @piles["{@layouts.size} {piece.place}"] = Pile { card: index, size: layout.run }
+  }
+
+  expect labels.is_empty()
+}
+
+fn Tally.add_layout(edit self, terms: Terms, layout_number: Int, run: Int) {
+  printing = run * terms.price_at(run)
+  @layouts += 1
+  @sheets += run
+  @runs[layout_number] = run
+  @printing += printing
+  @cost += terms.layout_price() + printing
+}
+
+// Prints and cuts one layout. Its notes begin like "LAYOUT 1: print 83 sheets of s0".
+fn Audit.print_layout(edit self, paragraphs: [Str]) {
+  [notes, front, back, key] = paragraphs else panic("a layout has four paragraphs")
+  heading = words_of(notes)[0]
+  (layout_number, run, stock) = (number(heading[1]), number(heading[3]), number(heading[6]))
+  terms = @game.stocks[stock]
+  pieces = read_sheet(terms, front, back)
+  check_run(terms, run)
+  check_notes(stock, terms, notes)
+  check_blanks(terms, pieces)
+
+  plate_note = notes.lines().get(3)
+  layout = Drawn {
+    stock,
+    run,
+    plate: plate_note.map(instruction => number(instruction)),
+    front: pieces.map(piece => code_number(piece.front)),
+    backs: pieces.map(piece => code_number(piece.back)),
+  }
+
+  if plate_note is some(instruction) {
+    @mount_plate(layout, instruction)
+  } else {
+    expect terms.is_filled() or is_in_order(layout.front)
+  }
+
+  @layouts.push(layout)
+  expect layout_number == @layouts.size
+  @cut(layout, pieces, read_key(run, key))
+  @tallies[stock].add_layout(terms, layout_number, run)
 }
 
 // Gathers a card's piles, from a line like "#1 c0 3 330 332 2 layout 1: A1; layout 2: B1".
@@ -358,7 +411,7 @@ pub fn audit(game: Game, output: Str) { _ = follow(game, output) }
 // Fills the blanks as these stocks ask, in the slow and obvious way, by trying every card in each.
 fn Audit.filled_layouts(self, stocks: [Terms]) -> List<Drawn> {
   var layouts = copy @layouts, back_codes = Map<Text, Int>()
-  for code, back in @backs { back_codes[back] = number(code) }
+  for code, back in @back_names { back_codes[back] = number(code) }
 
   var surplus = List.filled_by(@cards.size, card => {
     @layouts.sum(one => one.run * one.front.count(code => code == card + 1)) - @cards[card].needed
