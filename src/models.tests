@@ -1,5 +1,5 @@
 // Slow and obvious answers to small problems, to test the search against.
-import ./job { Break, Money, Price, Stock }
+import ./job { Break, Card, Deck, Job, Money, Price, Stock }
 import ./pattern { Need, Pattern, Press }
 import ./samples { linen }
 import ./sheet { Grid }
@@ -149,6 +149,58 @@ pub fn SmallQuote.can_add(
     fits = @plates_fit(layouts) and @can_add(edit layouts, needs, more, at)
     _ = layouts[at].cards.pop()
     if fits { return true }
+  }
+
+  false
+}
+
+type PlatePrice = Int where 0 <= it <= 30
+type Counts = List<SmallCount> where 1 <= it.size <= 4
+
+// One stock with separate plates, and a deck of one card for each count.
+pub data SmallJob { quote: SmallQuote, counts: Counts, front: PlatePrice, back: PlatePrice }
+
+pub fn SmallJob.job(self) -> Job {
+  Job {
+    spoilage: 0,
+    stocks: [
+      Stock {
+        ..@quote.stock(),
+        plate_price: whole_price(@front),
+        back_plate_price: whole_price(@back),
+      },
+    ],
+    decks: @counts.map(spares => Deck { name: "D", spares }),
+    cards: List.filled_by(@counts.size, deck => {
+      Card { name: "C", back: "{@quote.backs[deck]}", deck, copies: 1, stock: 0 }
+    }),
+    pledges: [],
+  }
+}
+
+// Whether these empty layouts, with up to `more` others, make a plan of a lower rank than this.
+pub fn SmallJob.can_beat(
+  self,
+  rank: (Int, Int, Int),
+  take layouts: List<Pattern>,
+  more: Int,
+) -> Bool {
+  plates = Set.of(layouts.map(one => one.plate)).size
+  cost = plates * @back + layouts.sum(one => @front + @quote.cost(one.run))
+  sheets = layouts.sum(one => one.run)
+  if (cost, layouts.size, sheets) >= rank { return false }
+
+  counts = @counts.map(count => Int(count))
+  if sheets * @quote.positions >= counts.sum() and @quote.can_add(edit layouts, needs_of(counts)) {
+    return true
+  }
+
+  if more == 0 { return false }
+
+  for run in (layouts.last()?.run else @quote.minimum_run)..=@quote.longest_run() {
+    for plate in 0..=plates {
+      if @can_beat(rank, layouts + [Pattern { run, cards: [], plate }], more - 1) { return true }
+    }
   }
 
   false

@@ -1,5 +1,9 @@
-import ./job { Break, Card, Deck, Price, Stock }
-import ./samples { linen, small_job }
+import random
+import ./games { Game }
+import ./job { Break, Card, Deck, Pledge, Price, Reward, Stock }
+import ./job_file
+import ./models { SmallJob, whole_price }
+import ./samples { linen, linen_with_breaks, small_job }
 import ./sheet { Grid }
 
 test "each stock gets layouts of its own" {
@@ -90,4 +94,65 @@ test "a job with the largest counts and prices is planned" {
   ]
   quoted = Job { ..job, stocks: [Stock { ..stock, back_plate_price: 1_000_000_000, breaks }] }
   expect plan_job(quoted, 1).plan.layouts.all(layout => layout.run >= billion)
+}
+
+test "no plan of up to three layouts beats a small job's, in cost, then layouts, then sheets" (
+  problem: SmallJob,
+) {
+  set_time_limit(120s)
+  plan = plan_job(problem.job(), 1).plan
+  rank = (Int(plan.cost() / 1_0000), plan.layouts.size, plan.layouts.sum(layout => layout.run))
+  expect not problem.can_beat(rank, [], 3)
+}
+
+test "a plan costs no more than the one without savings would, at the breaks" (drawn: Game) {
+  set_time_limit(120s)
+  game = drawn.scaled_down()
+  before = plan_job(job_file.parse(game.without_savings().file()), 1).plan.layouts.sum(layout => {
+    terms = game.stocks[layout.stock]
+    terms.plate_price + layout.run * terms.price_at(layout.run)
+  })
+
+  expect plan_job(job_file.parse(game.file()), 1).plan.cost() <= before
+}
+
+// Draws a game of two to four boxes on one stock, and the same game with a stock for each box.
+fn together_and_apart(seed: u64) -> (Job, Job) {
+  var rng = random.new(seed)
+  stock = Stock {
+    ..(if rng.chance(0.3) { linen_with_breaks() } else { linen() }),
+    grid: Grid { columns: rng.between(2, 3), rows: rng.between(1, 3) },
+    plate_price: whole_price(rng.between(0, 100)),
+    back_plate_price: whole_price(rng.between(0, 100)),
+    minimum_run: [1, 1, 120][rng.below(3)],
+    run_step: [1, 1, 25, 100][rng.below(4)],
+  }
+
+  var numbers = [50, 100, 150, 230, 1100]
+  rng.shuffle(edit numbers)
+
+  // A deck that isn't printed is in no box.
+  var decks: List<Deck> = [Deck { name: "Shelved" }], pledges = List<Pledge>()
+  var cards: List<Card> = [Card { name: "C", back: "3", deck: 0, copies: 1, stock: 0 }]
+  most_copies = rng.between(1, 2)
+  for box, made in numbers[..rng.between(2, 4)] {
+    for _ in 0..rng.between(1, 4) {
+      (deck, backers) = (decks.size, rng.between(0, made))
+      decks.push(Deck { name: "D", spares: made - backers })
+      pledges.push(Pledge { backers, rewards: [Reward { deck, copies: 1 }] })
+      for _ in 0..rng.between(1, 9) {
+        back = if rng.chance(0.05) { "Promo" } else { "{deck}" }
+        cards.push(Card { name: "C", back, deck, copies: rng.between(1, most_copies), stock: box })
+      }
+    }
+  }
+
+  apart = Job { spoilage: 0, stocks: List.filled(4, stock), decks, cards, pledges }
+  (Job { ..apart, cards: cards.map(card => Card { ..card, stock: 0 }) }, apart)
+}
+
+test "giving each box its own stock never saves anything" (seed: u64) {
+  set_time_limit(120s)
+  (together, apart) = together_and_apart(seed)
+  expect plan_job(together, 1).plan.cost() <= plan_job(apart, 1).plan.cost()
 }
