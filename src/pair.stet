@@ -28,6 +28,8 @@ pub fn Knapsack.new(press: Press, needs: [Need]) -> Knapsack {
 // How many entries of a row fit in one vector.
 const lanes = 16
 
+// Sets each `row[i]` to `previous[i] + added`, if that's less. In a knapsack, that tries one choice
+// for the next item, which takes `added` places, on top of the best for the items before it.
 pub simd fn lower(edit row: [Places], previous: [Places], added: Places) {
   require row.size == previous.size
 
@@ -47,8 +49,47 @@ pub simd fn lower(edit row: [Places], previous: [Places], added: Places) {
   for index in 0..lanes { row[tail + index] = last[index] }
 }
 
-// Finding the part of a row that matters only pays on a sheet with this many positions.
+// The ways to split one need between two runs, which may be those at either end of a range.
+data Splits { count: Int, positions: Int, one_end: Runs, other_end: Runs }
+
+// Visits each useful split, as its positions on the long run and on the short one.
+inline fn Splits.for_each(self, edit budget: Budget, visit: fn(Int, Places)) {
+  for on_long in 0..=@positions {
+    budget.spend(work_per_row(@positions))
+    on_short = min(@one_end.on_short(@count, on_long), @other_end.on_short(@count, on_long))
+    if on_short > @positions { continue }
+
+    visit(on_long, Places(on_short))
+    if on_short == 0 { break }
+  }
+}
+
+// Works out a knapsack's next row, which has to begin as "too many". Each entry gets the best, over
+// all of the splits, of that split plus what the earlier needs take with the positions that it
+// leaves.
+inline fn Splits.lower_row(self, edit row: [Places], previous: [Places], edit budget: Budget) {
+  @for_each(edit budget, (on_long, on_short) => {
+    lower(edit row[on_long..], previous[..=@positions - on_long], on_short)
+  })
+}
+
+// From this many positions on, `lower_long_row` is the quicker. Below it, `lower_row` is.
 const many_positions = 200
+
+// Gives the same row as `lower_row`, but reads only the part of the previous one that falls from
+// "too many" to 0. An entry before that part lowers nothing, and one after it does no better than a
+// split with more on the long run.
+inline fn Splits.lower_long_row(self, edit row: [Places], previous: [Places], edit budget: Budget) {
+  start = previous.partition_point(places => places > @positions)
+  end = previous.partition_point(places => places > 0)
+  @for_each(edit budget, (on_long, on_short) => {
+    if start + on_long > @positions { return }
+
+    falling = previous[start..=min(end, @positions - on_long)]
+    lower(edit row[start + on_long..][..falling.size], falling, on_short)
+    if on_short == 0 { row[start + on_long + falling.size..].fill(0) }
+  })
+}
 
 // Returns false only if no runs between these two, with the same total, can cover the needs. What a
 // card gets is linear in the runs, so it's most at one end, and here each card may choose its end.
@@ -61,30 +102,13 @@ pub simd fn Knapsack.may_fit(
 ) -> Bool {
   positions = @press.positions
   for index, need in @needs {
+    splits = Splits { count: need.count, positions, one_end, other_end }
     @table.edit_two(index, index + 1, (previous, row) => {
-      // A row falls from "too many" to 0, and only that part of it can lower the next.
-      var start = 0, end = positions
-      if positions >= many_positions {
-        start = previous.partition_point(places => places > positions)
-        end = previous.partition_point(places => places > 0)
-      }
-
       row.fill(Places(positions + 1))
-      for on_long in 0..=positions {
-        budget.spend(work_per_row(positions))
-        on_short =
-          min(one_end.on_short(need.count, on_long), other_end.on_short(need.count, on_long))
-        if on_short > positions { continue }
-
-        if positions < many_positions {
-          lower(edit row[on_long..], previous[..=positions - on_long], Places(on_short))
-        } else if start + on_long <= positions {
-          falling = previous[start..=min(end, positions - on_long)]
-          lower(edit row[start + on_long..][..falling.size], falling, Places(on_short))
-          if on_short == 0 { row[start + on_long + falling.size..].fill(0) }
-        }
-
-        if on_short == 0 { break }
+      if positions < many_positions {
+        splits.lower_row(edit row, previous, edit budget)
+      } else {
+        splits.lower_long_row(edit row, previous, edit budget)
       }
     })
 
