@@ -10,6 +10,8 @@ const quotes = embed "../test/quotes/"
 const backs = embed "../test/backs/"
 const filled = embed "../test/filled/"
 
+const readme: Str = embed "../README.md"
+
 fn with_tool(scene: fn()) {
   scenarios.run(main, autostart: false, files: [("job.txt", small_job_file)], scene)
 }
@@ -41,6 +43,15 @@ fn expect_refusal(job: [u8], message: Str) {
 test "a job is read from a file or from standard input" with scenarios {
   (arguments, input) = each(("job.txt", ""), ("", small_job_file))
   expect_plan(input, text_in(basic, "small_plan"), arguments)
+}
+
+fn readme_block(label: Str) -> Str {
+  (_, some(rest)) = readme.cut_text("```{label}\n") else panic("README.md has no {label}")
+  rest.cut_text("```").0
+}
+
+test "the example in README.md prints the plan that's shown there" with scenarios {
+  expect_plan(readme_block("job"), readme_block("plan"))
 }
 
 test "spares are rounded up to whole decks, and a cost isn't rounded" with scenarios {
