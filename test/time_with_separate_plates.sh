@@ -31,8 +31,8 @@ while read -r columns rows minimum rarity known; do
   name="$backs backs on $columns x $rows"
   together=$(job 'plate price = 160' | seconds 0)
   separate=$(job 'front plate price = 90' 'back plate price = 70' | seconds 0)
-  expect "$separate <= 4 * $together" "$name took $separate s, against $together s with one price" ||
-    failed=1
+  expect "$separate <= 4 * $together" \
+    "$name took $separate s, against $together s with one price" || failed=1
   expect "$(total_cost) <= 1.01 * $known" "$name cost $(total_cost), not $known" || failed=1
 done <<JOBS
 3 3    1  1 17960705.36
